@@ -1,5 +1,6 @@
 // Helpers for the tests, which give times as hours since the start of 2027.
 import ./games { Ending, Game, Reason, TimeControl }
+import ./periods { Period }
 import ./spans { Span }
 
 pub const micros_per_hour = 3_600_000_000
@@ -29,4 +30,10 @@ pub fn game_in_play(moves: [Int], now: Int) -> Game {
 // The record is read 100 hours after the game ended.
 pub fn ended_game(moves: [Int], reason: Reason, at: Int) -> Game {
   Game { ..game_in_play(moves, at + 100), ending: Ending { reason, at: hour(at) } }
+}
+
+pub fn outage(start: Int, end: Int) -> Period { Period { player: none, span: hours(start, end) } }
+
+pub fn leave(player: Str, start: Int, end: Int) -> Period {
+  Period { player, span: hours(start, end) }
 }
