@@ -1,0 +1,51 @@
+import ./samples { game_in_play, hours }
+
+fn test_server() -> GameServer {
+  GameServer { api: web.Client { site: web.site("https://chess.example") } }
+}
+
+fn a_correction() -> Correction {
+  Correction { id: "a", white: [hours(3, 9)], black: [], reopens: false }
+}
+
+fn reply_to_correction(status: u16) -> Reply {
+  with Http = web.FakeHttp { replies: [web.reply(status)] } {
+    test_server().correct(game_in_play([], now: 20), a_correction())
+  }
+}
+
+test "a page is asked for by its window and cursor" {
+  var http = web.FakeHttp { replies: [web.reply(200, `{"games": [], "next": null}`)] }
+  with Http = edit http {
+    expect test_server().page(hours(3, 9), "a&b") == Page { games: [], next: none }
+  }
+
+  expect http.sent[0].url
+    == "https://chess.example/games?from=2027-01-01T03%3A00%3A00.000Z&to=2027-01-01T09%3A00%3A00.000Z&cursor=a%26b"
+}
+
+test "the record of another game is refused" {
+  record = json.encode(game_in_play([], now: 20))
+  with Http = web.FakeHttp { replies: [web.reply(200, record), web.reply(200, record)] } {
+    expect test_server().game("1") == game_in_play([], now: 20)
+    expect test_server().game("2") fails error.Error { status: 502, .. }
+  }
+}
+
+test "a correction names the version that it was worked out for" {
+  var http = web.FakeHttp { replies: [web.reply(201)] }
+  with Http = edit http {
+    expect test_server().correct(game_in_play([], now: 20), a_correction()) is :applied
+  }
+
+  expect http.sent[0].url == "https://chess.example/games/1/corrections"
+  credit = `{"start":"2027-01-01T03:00:00.000Z","end":"2027-01-01T09:00:00.000Z"}`
+  expect http.sent[0].body.utf8()
+    == `{"version":1,"correction":{"id":"a","white":[` + credit + `],"black":[],"reopens":false}}`
+}
+
+test "only a clear answer counts as applied or refused" {
+  expect reply_to_correction(409) is :game_changed
+  expect reply_to_correction(403) is :refused(_)
+  expect reply_to_correction(each(202, 303, 500, 504)) is :unknown(_)
+}
