@@ -1,7 +1,7 @@
 // These tests run the real main against a fake game server, on a simulated network.
 import server/scenarios {
   Behavior, CommandResult, Peers, checkpoint, peer_address, run_command, set_peer,
-  set_peer_behavior, write_file,
+  set_peer_behavior, wait, write_file,
 }
 import ./fake_server { FakeServer }
 import ./games { Game }
@@ -117,5 +117,127 @@ test "a list that's refused, or never ends, is a failure" {
     set_peer_behavior("chess", Behavior { body: `{"games": [], "next": "again"}` })
     endless = run_command("outage.csv")
     expect endless.exit_code == 1 and endless.stderr.contains("pages go in a circle")
+  })
+}
+
+// ## While play continues
+
+test "a move that comes first changes whose clock is credited" {
+  with_games([game_in_play([], now: 4)], () => {
+    Peers.events = [:move, :move]  // at hours 5 and 6
+    expect run_command("outage.csv").stdout == """
+      Game 1, ann v bo: play continues.
+        ann (White): 2h credited, 1d 21h left
+        bo (Black): 1h credited, 2d left
+
+      """
+    expect stored("1").corrections.map(correction => (correction.white, correction.black))
+      == [([hours(3, 5)], [hours(5, 6)])]
+  })
+}
+
+test "a resignation that comes first stands" {
+  with_games([game_in_play([], now: 20)], () => {
+    Peers.events = [:resignation]
+    expect run_command("outage.csv")
+      == CommandResult { stdout: "Game 1, ann v bo: the resignation stands.\n" }
+    expect stored("1").corrections.is_empty()
+  })
+}
+
+test "a flag that falls just before the credit is put right in the same run" {
+  with_games([game_in_play([], now: 47)], () => {
+    Peers.events = [:flag_fall]
+    expect run_command("outage.csv").stdout.starts_with("Game 1, ann v bo: reopened")
+    expect stored("1").ending is none
+  })
+}
+
+test "a game that keeps changing is named, and the next run settles it" {
+  with_games([game_in_play([], now: 20)], () => {
+    Peers.events = List.filled(6, fake_server.Event.move)
+    expect run_command("outage.csv") == CommandResult {
+      exit_code: 1,
+      stderr: """
+        restitute: game 1 wasn't changed: the game kept changing
+        restitute: 1 game couldn't be settled. It's safe to run this again.
+
+        """,
+    }
+
+    expect run_command("outage.csv").stdout.contains("ann (White): 6h credited")
+  })
+}
+
+// ## When calls fail
+
+fn hours_credited(id: Str) -> Int {
+  spans = stored(id).corrections.flat_map(correction => correction.white + correction.black)
+  spans.sum(span => (span.end - span.start) / 1h)
+}
+
+test "a correction whose reply is lost is reported as done, and isn't sent again" {
+  with_games([ended_game([], :timeout, at: 48)], () => {
+    set_peer_behavior("chess", Behavior { path: "/games/1/corrections", delay: 20s })
+    since = checkpoint()
+    run = run_command("outage.csv")
+    expect run.exit_code == 0 and run.stdout.starts_with("Game 1, ann v bo: reopened")
+    expect since.outgoing_calls("POST").size == 1 and hours_credited("1") == 6
+  })
+}
+
+test "a correction that lands late, after it was sent again, counts once" {
+  with_games([ended_game([], :timeout, at: 48)], () => {
+    set_peer_behavior("chess", Behavior { path: "/games/1/corrections", response: :late(500ms) })
+    since = checkpoint()
+    run = run_command("outage.csv")
+    wait(1m)
+    expect run.exit_code == 0 and run.stdout.starts_with("Game 1, ann v bo: reopened")
+    expect since.outgoing_calls("POST").size > 1 and hours_credited("1") == 6
+  })
+}
+
+test "a game that can't be settled gets no ruling, and doesn't hold up the others" {
+  (behavior, message) = each(
+    (Behavior { path: "/games/2", body: `{"id": "2"}` }, "game 2 wasn't changed"),
+    (Behavior { path: "/games/2/corrections", response: :status(403) }, "game 2 wasn't changed"),
+    (
+      Behavior { path: "/games/2/corrections", response: :stall },
+      "game 2 may or may not have been corrected",
+    ),
+  )
+  with_games(one_of_each(), () => {
+    set_peer_behavior("chess", behavior)
+    run = run_command("outage.csv")
+    expect run.exit_code == 1 and run.stderr.contains(message)
+    expect not run.stdout.contains("Game 2") and run.stdout.count("Game ") == 3
+  })
+}
+
+test "whatever fails, the output is true, and running again credits each hour once" {
+  with_games([ended_game([], :timeout, at: 48)], () => {
+    run = simulate(() => run_command("outage.csv"))
+    if run.exit_code == 0 { expect run.stdout.contains("reopened") }
+    if run.stdout.contains("reopened") { expect stored("1").ending is none }
+    wait(1m)
+    if run.stderr.contains("wasn't changed") { expect hours_credited("1") == 0 }
+
+    expect run_command("outage.csv").exit_code == 0
+    expect hours_credited("1") == 6 and stored("1").ending is none
+  })
+}
+
+test "arbiters who run at once, while the players move, credit each hour once" {
+  files = ["outage.csv", "leave.csv", "outage.csv"]
+  with_games([game_in_play([], now: 20), ended_game([], :timeout, at: 55)], () => {
+    Peers.events = [:move, :move, :move]
+    set_peer("chess", :flaky(each(0, 30)))
+    _ = simulate(only: [], () => tasks.map(files, file => run_command(file)))
+
+    set_peer("chess", :ok)
+    for file in files { expect run_command(file).exit_code == 0 }
+    wait(1m)
+    expect hours_credited("1") == 9 and hours_credited("2") == 9
+    expect stored("2").corrections.count(correction => correction.reopens) == 1
   })
 }
