@@ -11,6 +11,7 @@ pub type Event = move | resignation | flag_fall
 pub shared data FakeServer {
   games: Map<Text, Game> = Map(),  // Each game has its own present, which is its `as_of`.
   events: List<Event> = [],
+  repeats_listings: Bool = false,  // Each page ends with the game that begins the next.
 }
 
 data Submission is Json { version: Int, correction: Correction }
@@ -22,7 +23,10 @@ pub FakeServer is Peers {
     }
 
     match request.route {
-      ["GET", "games"] => page_of(@games.values(), request.query.get("cursor")?.to_int() else 0)
+      ["GET", "games"] => {
+        first = request.query.get("cursor")?.to_int() else 0
+        page_of(@games.values(), first, step: if @repeats_listings { 1 } else { 2 })
+      }
       ["GET", "games", id] => {
         FakeResponse { body: json.encode(@games.get(id) else return FakeResponse { status: 404 }) }
       }
@@ -39,12 +43,12 @@ pub FakeServer is Peers {
   }
 }
 
-fn page_of(games: [Game], first: Int) -> FakeResponse {
+fn page_of(games: [Game], first: Int, step: Int) -> FakeResponse {
   listings = games[first..].first_items(2).map(game => {
     game_server.Listing { id: game.id, white: game.white, black: game.black }
   })
 
-  next: Text? = if first + 2 < games.size { "{first + 2}" } else { none }
+  next: Text? = if first + 2 < games.size { "{first + step}" } else { none }
   FakeResponse { body: json.encode(game_server.Page { games: listings, next }) }
 }
 

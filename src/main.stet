@@ -92,8 +92,13 @@ fn run(options: Options) {
 
   has_outage = excused.any(period => period.player is none)
   on_leave = Set.of(excused.filter_map(period => period.player))
-  var ruled = 0, unsettled = 0
+  if window.end > Clock.now() {
+    warn("only time that has passed is credited, so run this again after {window.end}")
+  }
+
+  var players = Set<Text>(), ruled = 0, unsettled = 0
   for_each_page(server, window, listings => {
+    for game in listings { players.extend([game.white, game.black]) }
     candidates =
       listings.filter(game => has_outage or on_leave.has(game.white) or on_leave.has(game.black))
     outcomes = tasks.map(candidates, max_tasks: games_at_once, game => {
@@ -117,6 +122,12 @@ fn run(options: Options) {
 
     io.write_stdout(output) catch e { fail Failure.incomplete("can't print the rulings: {e}") }
   })
+
+  for player in on_leave {
+    if not players.has(player) {
+      warn("the server listed no game of {player}'s, so check the name")
+    }
+  }
 
   if unsettled > 0 {
     fail Failure.incomplete("{unsettled.with_noun("game", "games")} couldn't be settled")

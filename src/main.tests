@@ -93,6 +93,36 @@ test "leave is looked for only in that player's games, with either color" {
   })
 }
 
+test "the arbiter is told of a name that's in no game" {
+  with_games(one_of_each(), () => {
+    write_file("typo.csv", leave_file.replace("ann", "Ann"))
+    expect run_command("typo.csv") == CommandResult {
+      stderr: """
+        restitute: the server listed no game of Ann's, so check the name
+        restitute: no game was affected
+
+        """,
+    }
+  })
+}
+
+test "the arbiter is told when to come back for leave that isn't over" {
+  with_games([game_in_play([], now: 20)], () => {
+    write_file("long.csv", leave_file.replace("2027-01-01T12", "2028-01-01T00"))
+    run = run_command("long.csv")
+    expect run.exit_code == 0 and run.stdout.contains("ann (White): 13h credited")
+    expect run.stderr.contains("run this again after 2028-01-01T00:00:00")
+  })
+}
+
+test "a game that's listed twice gets one ruling" {
+  with_games(one_of_each(), () => {
+    Peers.repeats_listings = true
+    run = run_command("outage.csv")
+    expect run.exit_code == 0 and run.stdout.count("Game ") == 4
+  })
+}
+
 test "a mistake in the file stops the run before it calls the server" {
   with_games(one_of_each(), () => {
     (text, message) = each(
