@@ -13,6 +13,8 @@ import ./report
 import ./settlement
 import ./spans { Span }
 
+must only panic explicitly
+
 // Nothing else can send a correction, so the claims of `settle` cover them all.
 claim never uses GameServer.correct except [settlement.settle]
 

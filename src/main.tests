@@ -1,7 +1,7 @@
 // These tests run the real main against a fake game server, on a simulated network.
 import server/scenarios {
   Behavior, CommandResult, Peers, checkpoint, peer_address, run_command, set_peer,
-  set_peer_behavior, wait, write_file,
+  set_peer_behavior, start_command, wait, write_file,
 }
 import ./fake_server { FakeServer }
 import ./games { Game }
@@ -127,12 +127,14 @@ test "a mistake in the file stops the run before it calls the server" {
   with_games(one_of_each(), () => {
     (text, message) = each(
       (outage_file + "leave,,a,b\n", "line 3: leave has to name its player"),
+      (outage_file + "leave,ann\n", "line 3: {csv.ErrorKind.wrong_cell_count.message()}"),
       ("kind,player,start,end\n", "the file has no periods"),
     )
     write_file("bad.csv", text)
     since = checkpoint()
     expect run_command("bad.csv")
       == CommandResult { exit_code: 2, stderr: "restitute: {message}\n" }
+    expect run_command("").exit_code == 2
     expect run_command("missing.csv").exit_code == 2
     expect run_command("CHESS_SERVER_URL= outage.csv").exit_code == 2
     expect since.outgoing_calls("GET").is_empty()
@@ -241,6 +243,15 @@ test "a game that can't be settled gets no ruling, and doesn't hold up the other
     run = run_command("outage.csv")
     expect run.exit_code == 1 and run.stderr.contains(message)
     expect not run.stdout.contains("Game 2") and run.stdout.count("Game ") == 3
+  })
+}
+
+test "a run stops once its rulings can't be printed" {
+  with_games(one_of_each(), () => {
+    process = start_command("outage.csv")
+    process.close_output()
+    expect process.wait_for_exit(1m) == 1
+    expect stored("4").corrections.is_empty()  // It's on the second page.
   })
 }
 

@@ -169,7 +169,8 @@ pub proof fn corrections_are_fair(game: Game, periods: [Period], id: Str) {
   }
 }
 
-// No instant is given back if it's still to come, if it was given back before, or to both players.
+// No instant is given back if it's outside the game or still to come, if it was given back before,
+// or to both players.
 pub proof fn nobody_gains_time(
   game: Game,
   periods: [Period],
@@ -179,6 +180,7 @@ pub proof fn nobody_gains_time(
   require is_fair(correction, game, periods)
   claim if covers(correction.white, instant) or covers(correction.black, instant) {
     game.started_at.micros() <= instant < game.as_of.micros()
+      and if game.ending is some(ending) { instant < ending.at.micros() }
   }
 
   claim not (covers(correction.white, instant) and covers(correction.black, instant))
