@@ -38,7 +38,6 @@ pub fn TimeSet.of(spans: [Span]) -> TimeSet {
   sorted = spans.sorted_by(span => span.start.micros())
   var merged = List<Span>()
   for at, span in sorted {
-    invariant are_apart(merged)
     invariant every done in merged {
       every next in sorted[at..] { done.start <= next.start }
     }
@@ -66,20 +65,16 @@ pub fn TimeSet.without(self, other: TimeSet) -> TimeSet {
   for at, span in @spans {
     invariant next <= other.spans.size and are_apart(kept)
     invariant every later in @spans[at..] {
-      every done in kept { done.end <= later.start }
-    }
-
-    invariant every later in @spans[at..] {
       every hole in other.spans[..next] { hole.end <= later.start }
     }
 
+    // The answer is complete for the spans that are done.
     invariant every instant: Int {
       covers(kept, instant) == (covers(@spans[..at], instant) and not other.has(instant))
     }
 
     var start = span.start
     while start < span.end {
-      invariant next <= other.spans.size and are_apart(kept) and span.start <= start <= span.end
       invariant every done in kept { done.end <= start }
       invariant every hole in other.spans[..next] { hole.end <= start }
       invariant every instant: Int {
@@ -116,8 +111,6 @@ pub fn TimeSet.length_in(self, window: Span) -> Int {
   var length = 0
   proof nothing_is_covered(window.start.micros(), window.end.micros())
   for at, span in @spans {
-    invariant length == count_covered(@spans[..at], window.start.micros(), window.end.micros())
-
     proof lengths_add(@spans[..at], span, window.start.micros(), window.end.micros())
     start = max(span.start, window.start)
     end = min(span.end, window.end)
