@@ -12,7 +12,7 @@ List the excused periods in a CSV file, as in demo/periods.csv. An outage excuse
     outage,,2027-01-04T06:00:00Z,2027-01-04T12:00:00Z
     leave,dee,2027-01-03T00:00:00Z,2027-01-05T00:00:00Z
 
-Build it, and try it on the demo's server, which needs Python 3.10:
+Build it, and try it on the demo's server, which needs Python 3.10 or later, and stops after ten minutes:
 
     stet build
     python3 demo/server.py 8080 &
