@@ -52,4 +52,4 @@ If `version` isn't the game's version, the server changes nothing and responds w
 - It adds the length of each player's spans to that player's clock.
 - If `reopens` is true, it adds a pause from `ending.at` until now, and removes `ending`. If it's false, a game that has ended stays ended.
 
-Any other 4xx also means that nothing was changed.
+Any other 4xx also means that nothing was changed. After any other status, even a 200, the command reads the game again to see whether the correction is there.

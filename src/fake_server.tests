@@ -8,10 +8,14 @@ import ./spans { Span }
 // Something that happens in a game just as a correction for it arrives.
 pub type Event = move | resignation | flag_fall
 
+// Stands in front of the server, and answers every correction with `reply`.
+pub data Gateway { reply: FakeResponse, forwards: Bool }
+
 pub shared data FakeServer {
   games: Map<Text, Game> = Map(),  // Each game has its own present, which is its `as_of`.
   events: List<Event> = [],
   repeats_listings: Bool = false,  // Each page ends with the game that begins the next.
+  gateway: Gateway? = none,
 }
 
 data Submission is Json { version: Int, correction: Correction }
@@ -34,9 +38,9 @@ pub FakeServer is Peers {
         submission = json.try_decode<Submission>(request.body) else panic("the body is malformed")
         edit game = @games.get(id) else return FakeResponse { status: 404 }
         if not @events.is_empty() { play(edit game, @events.remove(0)) }
-        if submission.version != game.version { return FakeResponse { status: 409 } }
-        apply(edit game, submission.correction)
-        FakeResponse { status: 201 }
+        is_applied = submission.version == game.version and (@gateway?.forwards else true)
+        if is_applied { apply(edit game, submission.correction) }
+        @gateway?.reply else FakeResponse { status: if is_applied { 201 } else { 409 } }
       }
       else => FakeResponse { status: 404 }
     }

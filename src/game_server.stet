@@ -7,7 +7,7 @@ import ./spans { Span }
 
 pub type GameServer { api: web.Client }
 
-// The client repeats a read that fails, but a write only if it's known not to have happened.
+// The client repeats a read that fails.
 pub fn from_env() -> GameServer {
   api = web.from_env(url: "CHESS_SERVER_URL", bearer: "CHESS_SERVER_TOKEN")
   GameServer { api: web.Client { ..api, retry: web.Retry {} } }
@@ -49,13 +49,36 @@ pub type Reply =
 
 // The server applies the correction only if the game is still as it is in `game`.
 pub fn GameServer.correct(self, game: Game, correction: Correction) -> Reply {
-  body = json.encode(Submission { version: game.version, correction })
-  call = web.Request { method: "POST", body: :json(body) }
-  response = @api.request("/games/{game.id}/corrections", call) catch e {
-    if not e.had_no_effect() { return :unknown(e.operator_message()) }
-    return if e.code == "409" { :game_changed } else { :refused(e.operator_message()) }
+  // It sends this correction, with the version of the record that it was worked out from.
+  claim before web.Client.send(_, _, call) {
+    call.method == "POST"
+      and call.body is :json(body)
+      and json.spells(body, Submission { version: game.version, correction })
   }
 
-  // 202 only says that the server means to try.
-  if response.status == 202 { :unknown("the server only queued it") } else { :applied }
+  claim last web.Client.send returned sent and match result {
+    :applied => sent.status() == 201
+    :game_changed => sent.status() == 409
+    :refused(_) => sent is :not_sent(_) | :invalid(_) or sent.status() is some(400..=499)
+    :unknown(_) => sent.status() != 201
+  }
+
+  // This is repeated only if it's known not to have happened. By default that includes a 503 with
+  // Retry-After, but API.md promises it only of a 4xx.
+  api = web.Client { ..@api, retry: web.Retry { statuses: [429] } }
+  body = json.encode(Submission { version: game.version, correction })
+  sent = api.send("/games/{game.id}/corrections", web.Request { method: "POST", body: :json(body) })
+
+  // Any other 2xx may come from something in front of the server, such as a sign-in page.
+  match sent.status() {
+    some(201) => :applied
+    some(409) if sent.shows_not_done() => :game_changed
+    some(400..=499) if sent.shows_not_done() => :refused(answer_text(sent))
+    none if sent is :not_sent(_) | :invalid(_) => :refused(answer_text(sent))
+    else => :unknown(answer_text(sent))
+  }
+}
+
+fn answer_text(sent: web.SendResult) -> Text {
+  if sent.status() is some(status) { "the server answered {status}" } else { sent.describe() }
 }

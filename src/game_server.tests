@@ -47,5 +47,5 @@ test "a correction names the version that it was worked out for" {
 test "only a clear answer counts as applied or refused" {
   expect reply_to_correction(409) is :game_changed
   expect reply_to_correction(403) is :refused(_)
-  expect reply_to_correction(each(202, 303, 500, 504)) is :unknown(_)
+  expect reply_to_correction(each(200, 202, 204, 303, 500, 504)) is :unknown(_)
 }

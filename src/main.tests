@@ -1,9 +1,9 @@
 // These tests run the real main against a fake game server, on a simulated network.
 import server/scenarios {
-  Behavior, CommandResult, Peers, checkpoint, peer_address, run_command, set_peer,
+  Behavior, CommandResult, FakeResponse, Peers, checkpoint, peer_address, run_command, set_peer,
   set_peer_behavior, start_command, wait, write_file,
 }
-import ./fake_server { FakeServer }
+import ./fake_server { FakeServer, Gateway }
 import ./games { Game }
 import ./samples { ended_game, game_in_play, hours }
 
@@ -243,6 +243,31 @@ test "a game that can't be settled gets no ruling, and doesn't hold up the other
     run = run_command("outage.csv")
     expect run.exit_code == 1 and run.stderr.contains(message)
     expect not run.stdout.contains("Game 2") and run.stdout.count("Game ") == 3
+  })
+}
+
+test "a sign-in page in reply to a correction isn't taken as done" {
+  with_games([ended_game([], :timeout, at: 48)], () => {
+    Peers.gateway = Gateway { reply: FakeResponse { body: "<h1>Sign in</h1>" }, forwards: false }
+    run = run_command("outage.csv")
+    expect run.exit_code == 1 and run.stdout == ""
+    expect run.stderr.contains("game 1 may or may not have been corrected: the server answered 200")
+    expect hours_credited("1") == 0
+  })
+}
+
+test "a correction that's applied is reported as done, even if a gateway then hides the 201" {
+  reply = each(
+    FakeResponse { status: 200 },
+    FakeResponse { status: 502 },
+    FakeResponse { status: 503, headers: [("retry-after", "1")] },
+    FakeResponse { status: 507, headers: [("retry-after", "1")] },
+  )
+  with_games([ended_game([], :timeout, at: 48)], () => {
+    Peers.gateway = Gateway { reply, forwards: true }
+    run = run_command("outage.csv")
+    expect run.exit_code == 0 and run.stdout.starts_with("Game 1, ann v bo: reopened")
+    expect hours_credited("1") == 6
   })
 }
 
