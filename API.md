@@ -1,6 +1,6 @@
 # What the game server has to provide
 
-Every call has the header `Authorization: Bearer TOKEN`. Bodies are JSON, and times are RFC 3339. A span is `{"start": TIME, "end": TIME}`, and includes its start but not its end. Fields that aren't listed here are ignored.
+Every call has the header `Authorization: Bearer TOKEN`. Bodies are JSON, and times are RFC 3339. A span is `{"start": TIME, "end": TIME}`, and includes its start but not its end. Every field that's listed here has to be present, even if it's null. Any others are ignored.
 
 ## GET /games?from=TIME&to=TIME&cursor=TEXT
 Lists the games that were in play at any time between `from` and `to`, including those that have ended. Listing others too does no harm.

@@ -15,14 +15,24 @@ pub fn from_env() -> GameServer {
 
 pub data Listing { id: Text, white: Text, black: Text }
 pub data Page { games: List<Listing>, next: Text? }
-pub Page is Json
+pub Page is Json { writes_null = true }
+
+// An optional field reads as none whether it's null or missing. But a null `next` ends the list,
+// and a null `ending` lets a game be credited, so each reply is also read as one of these, which
+// require the field.
+data HasNext is Json { next: json.RawJson }
+data HasEnding is Json { ending: json.RawJson }
 
 // Lists the games that were in play during `window`. The first page has no cursor.
 pub fn GameServer.page(self, window: Span, cursor: Text?) -> Page {
-  match cursor {
-    none => @api.get_json<Page>("/games?from={window.start}&to={window.end}")
-    some(next) => @api.get_json<Page>("/games?from={window.start}&to={window.end}&cursor={next}")
+  call = web.Request { decompress: true, allow_close_delimited: true }
+  response = match cursor {
+    none => @api.request("/games?from={window.start}&to={window.end}", call)
+    some(next) => @api.request("/games?from={window.start}&to={window.end}&cursor={next}", call)
   }
+
+  _ = response.parse_json<HasNext>()
+  response.parse_json<Page>()
 }
 
 pub fn GameServer.game(self, id: Str) -> Game {
@@ -30,7 +40,9 @@ pub fn GameServer.game(self, id: Str) -> Game {
 
   // A cached record would hide the time that has passed since, and any later move.
   call = web.Request { headers: [("cache-control", "no-cache")] }
-  game = @api.request("/games/{id}", call).parse_json<Game>()
+  response = @api.request("/games/{id}", call)
+  _ = response.parse_json<HasEnding>()
+  game = response.parse_json<Game>()
   if game.id != id {
     fail error.new(502, "the server sent the record of another game")
   }

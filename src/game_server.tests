@@ -32,6 +32,37 @@ test "the record of another game is refused" {
   }
 }
 
+test "a record is refused if any of its fields is missing" {
+  field = each(
+    "id",
+    "version",
+    "as_of",
+    "white",
+    "black",
+    "control",
+    "started_at",
+    "moves",
+    "pauses",
+    "corrections",
+    "ending",
+  )
+  record = json.encode(game_in_play([], now: 20)).replace("\"{field}\":", `"ignored":`)
+  with Http = web.FakeHttp { replies: [web.reply(200, record)] } {
+    expect test_server().game("1") fails error.Error { .. }
+  }
+}
+
+test "a page is refused if any of its fields is missing" {
+  field = each("games", "id", "white", "black", "next")
+  page = `{"games": [{"id": "1", "white": "ann", "black": "bo"}], "next": null}`.replace(
+    "\"{field}\":",
+    `"ignored":`,
+  )
+  with Http = web.FakeHttp { replies: [web.reply(200, page)] } {
+    expect test_server().page(hours(3, 9), none) fails error.Error { .. }
+  }
+}
+
 test "a correction names the version that it was worked out for" {
   var http = web.FakeHttp { replies: [web.reply(201)] }
   with Http = edit http {

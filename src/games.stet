@@ -34,7 +34,7 @@ pub data Game {
   ending: Ending?,
 } where is_in_order(started_at, moves, ending?.at else as_of, as_of), "its times are out of order"
 
-pub Game is Json
+pub Game is Json { writes_null = true }
 
 fn is_in_order(start: Moment, moves: [Moment], end: Moment, as_of: Moment) -> Bool {
   start <= end <= as_of and moves.is_sorted() and moves.all(move => start <= move <= end)

@@ -1,4 +1,5 @@
 // These tests run the real main against a fake game server, on a simulated network.
+import json
 import server/scenarios {
   Behavior, CommandResult, FakeResponse, Peers, checkpoint, peer_address, run_command, set_peer,
   set_peer_behavior, start_command, wait, write_file,
@@ -149,6 +150,28 @@ test "a list that's refused, or never ends, is a failure" {
     set_peer_behavior("chess", Behavior { body: `{"games": [], "next": "again"}` })
     endless = run_command("outage.csv")
     expect endless.exit_code == 1 and endless.stderr.contains("pages go in a circle")
+  })
+}
+
+test "a page that doesn't say whether it's the last is a failure" {
+  with_games(one_of_each(), () => {
+    body = `{"games": [{"id": "1", "white": "ann", "black": "bo"}]}`
+    set_peer_behavior("chess", Behavior { body })
+    run = run_command("outage.csv")
+    expect run.exit_code == 1 and run.stderr.contains("can't list all the games")
+    expect run.stderr.contains("next")
+  })
+}
+
+test "a record that doesn't say whether the game has ended gets no credit" {
+  with_games([ended_game([], :resignation, at: 30)], () => {
+    body = json.encode(stored("1")).replace(`"ending"`, `"result"`)
+    set_peer_behavior("chess", Behavior { path: "/games/1", body })
+    since = checkpoint()
+    run = run_command("outage.csv")
+    expect run.exit_code == 1 and run.stdout == ""
+    expect run.stderr.contains("game 1 wasn't changed") and run.stderr.contains("ending")
+    expect since.outgoing_calls("POST").is_empty()
   })
 }
 
