@@ -13,6 +13,10 @@ pub fn from_env() -> GameServer {
   GameServer { api: web.Client { ..api, retry: web.Retry {} } }
 }
 
+// A cached record would hide the time that has passed since, and any later move. A cached list
+// would hide the games that have begun since.
+const no_cache: (Str, Str) = ("cache-control", "no-cache")
+
 pub data Listing { id: Text, white: Text, black: Text }
 pub data Page { games: List<Listing>, next: Text? }
 pub Page is Json { writes_null = true }
@@ -25,7 +29,7 @@ data HasEnding is Json { ending: json.RawJson }
 
 // Lists the games that were in play during `window`. The first page has no cursor.
 pub fn GameServer.page(self, window: Span, cursor: Text?) -> Page {
-  call = web.Request { decompress: true, allow_close_delimited: true }
+  call = web.Request { headers: [no_cache], decompress: true, allow_close_delimited: true }
   response = match cursor {
     none => @api.request("/games?from={window.start}&to={window.end}", call)
     some(next) => @api.request("/games?from={window.start}&to={window.end}&cursor={next}", call)
@@ -38,9 +42,7 @@ pub fn GameServer.page(self, window: Span, cursor: Text?) -> Page {
 pub fn GameServer.game(self, id: Str) -> Game {
   claim if succeeds { result.id == id }
 
-  // A cached record would hide the time that has passed since, and any later move.
-  call = web.Request { headers: [("cache-control", "no-cache")] }
-  response = @api.request("/games/{id}", call)
+  response = @api.request("/games/{id}", web.Request { headers: [no_cache] })
   _ = response.parse_json<HasEnding>()
   game = response.parse_json<Game>()
   if game.id != id {

@@ -1,4 +1,4 @@
-import ./samples { game_in_play, hours }
+import ./samples { game_in_play, hour, hours }
 
 fn test_server() -> GameServer {
   GameServer { api: web.Client { site: web.site("https://chess.example") } }
@@ -22,6 +22,28 @@ test "a page is asked for by its window and cursor" {
 
   expect http.sent[0].url
     == "https://chess.example/games?from=2027-01-01T03%3A00%3A00.000Z&to=2027-01-01T09%3A00%3A00.000Z&cursor=a%26b"
+}
+
+test "the window is asked for to the microsecond" {
+  var http = web.FakeHttp { replies: [web.reply(200, `{"games": [], "next": null}`)] }
+  with Http = edit http {
+    _ = test_server().page(Span { start: hour(3) + 1us, end: hour(9) + 999us }, none)
+  }
+
+  expect http.sent[0].url
+    == "https://chess.example/games?from=2027-01-01T03%3A00%3A00.000001Z&to=2027-01-01T09%3A00%3A00.000999Z"
+}
+
+test "neither a page nor a record may come from a cache" {
+  page = web.reply(200, `{"games": [], "next": null}`)
+  record = web.reply(200, json.encode(game_in_play([], now: 20)))
+  var http = web.FakeHttp { replies: [page, record] }
+  with Http = edit http {
+    _ = test_server().page(hours(3, 9), none)
+    _ = test_server().game("1")
+  }
+
+  expect http.sent.count(request => request.header("cache-control") == "no-cache") == 2
 }
 
 test "the record of another game is refused" {
