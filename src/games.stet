@@ -48,7 +48,12 @@ pub fn Game.player(self, side: Side) -> Str {
 }
 
 // Returns when the game ended, or for a game in play, how far its record goes.
-pub fn Game.end(self) -> Moment { @ending?.at else @as_of }
+pub fn Game.end(self) -> Moment {
+  // The claims about clocks call this too, so a slip here would change them along with the code.
+  claim result == if @ending is some(ending) { ending.at } else { @as_of }
+
+  @ending?.at else @as_of
+}
 
 // ## Whose clock ran when
 

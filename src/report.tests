@@ -54,6 +54,18 @@ test "what an earlier run did is told apart" {
     """
 }
 
+test "a result that stands is called by its name" {
+  (reason, name) = each(
+    (Reason.resignation, "resignation"),
+    (Reason.agreed_draw, "agreed draw"),
+    (Reason.checkmate, "checkmate"),
+    (Reason.stalemate, "stalemate"),
+    (Reason.other, "result"),
+  )
+  expect text_for(ended_game([], reason, at: 9), [outage(3, 9)])
+    == "Game 1, ann v bo: the {name} stands.\n"
+}
+
 test "a result that stands takes one line, whatever is in a name" {
   game = Game { ..ended_game([], :agreed_draw, at: 9), black: "bo\nGame 2" }
   expect text_for(game, [outage(3, 9)])

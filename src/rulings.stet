@@ -62,14 +62,55 @@ pub spec fn is_final(game: Game) -> Bool {
   game.ending is some(ending) and ending.reason is not :timeout
 }
 
+pub spec fn is_affected(game: Game, periods: [Period]) -> Bool {
+  any instant: Int {
+    ran_excused(game, periods, :white, instant) or ran_excused(game, periods, :black, instant)
+  }
+}
+
+// ## What makes a ruling true
+
+pub spec fn Verdict.is_true(self, game: Game, periods: [Period]) -> Bool {
+  is_forfeit = game.ending is some(ending) and ending.reason is :timeout
+  loser: Side = if game.moves.size % 2 == 0 { :white } else { :black }
+  match self {
+    :play_continues => game.ending is none
+    :reopened => was_wrongly_forfeited(game, periods)
+    :clock_expired(turn) => is_forfeit and is_first_expiry(game, periods, turn)
+    :loser_not_excused => is_forfeit
+      and every instant: Int { not ran_excused(game, periods, loser, instant) }
+    :result_stands(reason) => is_final(game) and game.ending?.reason == reason
+  }
+}
+
+// This is the first of the loser's turns at whose end their corrected clock had no time left.
+pub spec fn is_first_expiry(game: Game, periods: [Period], turn: Int) -> Bool {
+  turn <= game.moves.size
+    and turn % 2 == game.moves.size % 2
+    and corrected_clock(game, periods, turn) <= 0
+    and every earlier in 0..turn {
+      if earlier % 2 == turn % 2 { corrected_clock(game, periods, earlier) > 0 }
+    }
+}
+
+pub spec fn Account.is_true(self, game: Game, periods: [Period], side: Side) -> Bool {
+  every instant: Int {
+    @excused.has(instant) == ran_excused(game, periods, side, instant)
+      and @due.has(instant) == is_due(game, periods, side, instant)
+      and @charged.has(instant) == is_charged(game, periods, side, instant)
+  }
+}
+
+pub spec fn Ruling.is_true(self, game: Game, periods: [Period]) -> Bool {
+  @verdict.is_true(game, periods)
+    and @white.is_true(game, periods, :white)
+    and @black.is_true(game, periods, :black)
+}
+
 // ## Deciding
 
 fn account_for(game: Game, periods: [Period], side: Side) -> Account {
-  claim every instant: Int {
-    result.excused.has(instant) == ran_excused(game, periods, side, instant)
-      and result.due.has(instant) == is_due(game, periods, side, instant)
-      and result.charged.has(instant) == is_charged(game, periods, side, instant)
-  }
+  claim result.is_true(game, periods, side)
 
   running = game.running_time(side)
   credited = game.credited_time(side)
@@ -87,6 +128,7 @@ fn judge_forfeit(game: Game, periods: [Period]) -> Verdict {
   proved require game.ending is some(ending) and ending.reason is :timeout
   claim (result is :reopened) == was_wrongly_forfeited(game, periods)
   claim result is :reopened | :clock_expired(_) | :loser_not_excused
+  claim result.is_true(game, periods)
 
   loser = side_in_turn(game.moves.size)
   account = account_for(game, periods, loser)
@@ -113,10 +155,8 @@ fn judge_forfeit(game: Game, periods: [Period]) -> Verdict {
 
 // Returns none if the game isn't affected.
 pub fn decide(game: Game, periods: [Period]) -> Ruling? {
-  claim (result is none) == every instant: Int {
-    not ran_excused(game, periods, :white, instant)
-      and not ran_excused(game, periods, :black, instant)
-  }
+  claim (result is none) == not is_affected(game, periods)
+  claim if result is some(ruling) { ruling.is_true(game, periods) }
 
   white = account_for(game, periods, :white)
   black = account_for(game, periods, :black)
