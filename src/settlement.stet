@@ -4,7 +4,7 @@ import uuid
 import ./game_server { GameServer }
 import ./games { Game }
 import ./periods { Period }
-import ./rulings { Ruling, decide, is_fair }
+import ./rulings { Ruling, decide, is_affected, is_fair, is_owed_nothing }
 
 const max_attempts = 6
 
@@ -13,6 +13,25 @@ pub data Settled { game: Game, ruling: Ruling }
 
 // `is_in_doubt` means that a correction was sent, and the server may have applied it.
 pub data Unsettled { reason: Text, is_in_doubt: Bool }
+
+// A correction for this record was sent, and the server either answered that it was applied, or
+// showed it in a record.
+spec fn was_corrected(game: Game) -> Bool {
+  any GameServer.correct(_, sent_for, correction) returned reply {
+    sent_for == game and (reply is :applied or is_on_record(correction.id))
+  }
+}
+
+spec fn is_on_record(correction_id: Str) -> Bool {
+  any GameServer.game returned record {
+    any applied in record.corrections { applied.id == correction_id }
+  }
+}
+
+// Every correction so far was turned down.
+spec fn is_unchanged() -> Bool {
+  every GameServer.correct returned reply { reply is :game_changed | :refused(_) }
+}
 
 // Returns none if the game isn't affected. The server refuses a correction if the game has changed
 // since it was read, so each attempt starts again from a new record.
@@ -24,10 +43,48 @@ pub fn settle(server: GameServer, id: Str, periods: [Period], is_dry_run: Bool) 
   claim before GameServer.correct(_, game, correction) { is_fair(correction, game, periods) }
   claim if is_dry_run { GameServer.correct never called }
 
+  // It succeeds only once what's owed has been applied, and the ruling is true of the game.
+  claim if succeeds and result is some(settled) {
+    settled.game.id == id and settled.ruling.is_true(settled.game, periods)
+  }
+
+  claim if succeeds and result is some(settled) {
+    was_corrected(settled.game)
+      or (last GameServer.game returned latest
+        and latest == settled.game
+        and (is_dry_run or is_owed_nothing(latest, periods)))
+  }
+
+  claim if succeeds and result is none {
+    last GameServer.game returned latest and latest.id == id and not is_affected(latest, periods)
+  }
+
+  // Whatever is owed is sent. It gives up only if it can't read the game, or has tried to correct
+  // it.
+  claim is_dry_run
+    or GameServer.correct called
+    or every GameServer.game returned game { is_owed_nothing(game, periods) }
+
+  claim if fails { GameServer.game failed _ or GameServer.correct called }
+  claim if fails { GameServer.correct never returned :applied }
+  claim if fails Unsettled(unsettled) { unsettled.is_in_doubt == not is_unchanged() }
+
   var unconfirmed = Map<Text, Settled>()  // by the id of the correction
   var delays = Backoff.new(max_attempts: max_attempts)
   var last_failure: Text? = none  // set once the attempts have run out
   loop {
+    invariant every correction_id, settled in unconfirmed {
+      settled.game.id == id
+        and settled.ruling.is_true(settled.game, periods)
+        and any GameServer.correct(_, game, correction) returned _ {
+          game == settled.game and correction.id == correction_id
+        }
+    }
+
+    invariant unconfirmed.is_empty() == is_unchanged()
+    invariant not GameServer.correct returned :applied
+    invariant GameServer.correct called or (GameServer.game never called and last_failure is none)
+
     is_in_doubt = not unconfirmed.is_empty()
     game = server.game(id) catch e { fail Unsettled { reason: e.operator_message(), is_in_doubt } }
 
@@ -39,11 +96,11 @@ pub fn settle(server: GameServer, id: Str, periods: [Period], is_dry_run: Bool) 
 
     ruling = try decide(game, periods)
     correction_id = "{uuid.v4(Random.bytes(16))}"
+    proof rulings.corrections_are_fair(game, periods, correction_id)
     correction = ruling.correction(correction_id) else return Settled { game, ruling }
     if is_dry_run { return Settled { game, ruling } }
     if last_failure is some(reason) { fail Unsettled { reason, is_in_doubt } }
 
-    proof rulings.corrections_are_fair(game, periods, correction_id)
     failure: Text = match server.correct(game, correction) {
       :applied => return Settled { game, ruling }
       :refused(reason) => fail Unsettled { reason, is_in_doubt }
