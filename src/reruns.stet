@@ -1,0 +1,168 @@
+// Follows a game from one run to the next. These are all proofs, and nothing here is built.
+//
+// `continues` and `is_applied` say what's assumed of the server, and have to agree with API.md.
+import ./games { Correction, Game, Side, moves_made }
+import ./periods { Period }
+import ./rulings { corrected_clock, is_charged, is_due, is_fair, is_owed_nothing }
+import ./spans { covers }
+
+// `later` is a later record of the same game. Any moves, pauses, endings and corrections may have
+// been added, but the past hasn't been rewritten.
+pub spec fn continues(earlier: Game, later: Game) -> Bool {
+  later.white == earlier.white
+    and later.black == earlier.black
+    and later.control == earlier.control
+    and later.started_at == earlier.started_at
+    and later.end() >= earlier.end()
+    and later.moves.starts_with(earlier.moves)
+    and (every move in later.moves[earlier.moves.size..] { move >= earlier.end() })
+    and later.corrections.starts_with(earlier.corrections)
+    and every instant: Int {
+      instant >= earlier.end().micros()
+        or covers(later.pauses, instant) == covers(earlier.pauses, instant)
+    }
+}
+
+// `corrected` is the record just as the server applies `correction`. It checks the version, so all
+// that has happened since `game` was read is that time has passed.
+pub spec fn is_applied(game: Game, correction: Correction, corrected: Game) -> Bool {
+  continues(game, corrected)
+    and corrected.moves == game.moves
+    and corrected.corrections == game.corrections + [correction]
+    and if correction.reopens {
+      corrected.ending is none and every instant in game.end().micros()..corrected.as_of.micros() {
+        covers(corrected.pauses, instant)
+      }
+    } else {
+      corrected.ending == game.ending
+    }
+}
+
+proof fn clocks_ran_the_same(earlier: Game, later: Game, instant: Int) {
+  require continues(earlier, later), instant < earlier.end().micros()
+  claim later.is_running(:white, instant) == earlier.is_running(:white, instant)
+  claim later.is_running(:black, instant) == earlier.is_running(:black, instant)
+
+  added = later.moves[earlier.moves.size..]
+  prove later.moves == earlier.moves + added
+  count_join(earlier.moves, added, move => move.micros() <= instant)
+  count_range(added, move => move.micros() <= instant)
+  prove moves_made(later.moves, instant) == moves_made(earlier.moves, instant)
+}
+
+// Whatever is played in between, and whatever periods a later run has, it gives back no instant
+// that this one did, to either player.
+pub proof fn no_run_repeats_a_credit(
+  game: Game,
+  periods: [Period],
+  first: Correction,
+  later: Game,
+  later_periods: [Period],
+  second: Correction,
+  instant: Int,
+) {
+  require is_fair(first, game, periods)
+  require continues(game, later), later.corrections.has(first)
+  require is_fair(second, later, later_periods)
+  claim if covers(first.white, instant) or covers(first.black, instant) {
+    not covers(second.white, instant) and not covers(second.black, instant)
+  }
+
+  if instant < game.end().micros() { clocks_ran_the_same(game, later, instant) }
+}
+
+// Whatever is played in between, the same periods can later be owed only time that came after the
+// record, as with leave that wasn't over.
+pub proof fn the_past_stays_settled(
+  game: Game,
+  periods: [Period],
+  correction: Correction,
+  later: Game,
+  side: Side,
+  instant: Int,
+) {
+  require is_fair(correction, game, periods)
+  require continues(game, later), later.corrections.has(correction)
+  claim if is_due(later, periods, side, instant) { instant >= game.end().micros() }
+
+  if instant < game.end().micros() { clocks_ran_the_same(game, later, instant) }
+}
+
+// A correction leaves the same time counting against each player as the ruling did.
+pub proof fn charges_are_kept(
+  game: Game,
+  periods: [Period],
+  correction: Correction,
+  corrected: Game,
+  instant: Int,
+) {
+  require is_fair(correction, game, periods), is_applied(game, correction, corrected)
+  require game.ending is not none or instant < game.end().micros()
+  claim every side: Side {
+    is_charged(corrected, periods, side, instant) == is_charged(game, periods, side, instant)
+  }
+
+  if instant < game.end().micros() { clocks_ran_the_same(game, corrected, instant) }
+}
+
+// Once a correction is applied, the same periods are owed no more credit and no reopening, unless
+// the game is in play and one of them wasn't over.
+pub proof fn nothing_more_is_owed(
+  game: Game,
+  periods: [Period],
+  correction: Correction,
+  corrected: Game,
+) {
+  require is_fair(correction, game, periods), is_applied(game, correction, corrected)
+  require game.ending is not none or every period in periods { period.span.end <= game.as_of }
+  claim is_owed_nothing(corrected, periods)
+
+  prove corrected.corrections.has(correction)
+  prove every instant: Int { not is_due(corrected, periods, :white, instant) } by {
+    the_past_stays_settled(game, periods, correction, corrected, :white, instant)
+  }
+
+  prove every instant: Int { not is_due(corrected, periods, :black, instant) } by {
+    the_past_stays_settled(game, periods, correction, corrected, :black, instant)
+  }
+
+  if corrected.ending is not none {
+    prove every turn in 0..=game.moves.size {
+      corrected_clock(corrected, periods, turn) == corrected_clock(game, periods, turn)
+    } by {
+      standing_clocks_are_kept(game, periods, correction, corrected, turn)
+    }
+
+    prove every instant: Int {
+      every side: Side {
+        corrected.is_running(side, instant) == game.is_running(side, instant)
+      }
+    }
+  }
+}
+
+proof fn standing_clocks_are_kept(
+  game: Game,
+  periods: [Period],
+  correction: Correction,
+  corrected: Game,
+  turn: Int,
+) {
+  require is_fair(correction, game, periods), is_applied(game, correction, corrected)
+  require corrected.ending is not none
+  claim corrected_clock(corrected, periods, turn) == corrected_clock(game, periods, turn)
+
+  side: Side = if turn % 2 == 0 { :white } else { :black }
+  end = if 0 <= turn < game.moves.size { game.moves[turn] } else { game.end() }
+  prove every instant: Int {
+    is_charged(corrected, periods, side, instant) == is_charged(game, periods, side, instant)
+  } by {
+    charges_are_kept(game, periods, correction, corrected, instant)
+  }
+
+  count_same(
+    range_list(game.started_at.micros(), end.micros()),
+    instant => is_charged(corrected, periods, side, instant),
+    instant => is_charged(game, periods, side, instant),
+  )
+}
