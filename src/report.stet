@@ -1,8 +1,8 @@
 // Words a ruling for the arbiter.
 import printf
+import ./figures { Figures }
 import ./games { Game, Micros, Reason, Side, side_in_turn }
-import ./rulings { Account, Ruling }
-import ./spans { Span }
+import ./rulings { Ruling }
 
 table result_name(reason: Reason) -> Str {
   :timeout     => "forfeit"
@@ -15,12 +15,22 @@ table result_name(reason: Reason) -> Str {
 
 // `game` is the record that the ruling was made on, before its correction.
 pub fn ruling_text(game: Game, ruling: Ruling, is_dry_run: Bool) -> Text {
+  // A player's line is worded from that player's figures.
+  claim before account_text(player, side, figures, is_worded_as_due) {
+    player == (if side is :white { game.white } else { game.black })
+      and figures == Figures.of(game, ruling, side)
+      and is_worded_as_due == is_dry_run
+  }
+
+  // A final result gets no correction, so its ruling mustn't show a credit.
+  claim if ruling.verdict is :result_stands(_) { account_text never called }
+
   var lines: List<Text> = [
     "Game {game.id}, {game.white} v {game.black}: {verdict_text(game, ruling, is_dry_run)}.",
   ]
   if ruling.verdict is not :result_stands(_) {
-    lines.push(account_text(game, :white, ruling.white, is_dry_run))
-    lines.push(account_text(game, :black, ruling.black, is_dry_run))
+    lines.push(account_text(game.white, :white, Figures.of(game, ruling, :white), is_dry_run))
+    lines.push(account_text(game.black, :black, Figures.of(game, ruling, :black), is_dry_run))
   }
 
   // The names come from the server, and mustn't be able to forge a line.
@@ -48,14 +58,10 @@ fn verdict_text(game: Game, ruling: Ruling, is_dry_run: Bool) -> Text {
   }
 }
 
-fn account_text(game: Game, side: Side, account: Account, is_dry_run: Bool) -> Text {
-  whole_game = Span { start: game.started_at, end: game.end() }
-  due = account.due.length_in(whole_game)
-  earlier = account.excused.length_in(whole_game) - due
-  left = game.time_left(side, account.charged, game.moves.size)
-
-  var text = "  {game.player(side)} ({side.title}): "
-  text.add(if due == 0 { "nothing" } else { amount_text(due) })
+fn account_text(player: Str, side: Side, figures: Figures, is_dry_run: Bool) -> Text {
+  Figures { credited, earlier, left } = figures
+  var text = "  {player} ({side.title}): "
+  text.add(if credited == 0 { "nothing" } else { amount_text(credited) })
   text.add(if is_dry_run { " due" } else { " credited" })
   if earlier > 0 { text.add(" ({amount_text(earlier)} was credited earlier)") }
   text.add(if left < 0 { ", {amount_text(-left)} over" } else { ", {amount_text(left)} left" })

@@ -135,3 +135,26 @@ proof fn lengths_add(earlier: [Span], span: Span, start: Int, end: Int) {
 
   if start < end { lengths_add(earlier, span, start, end - 1) }
 }
+
+pub spec fn total_length(spans: [Span]) -> Int {
+  spans.sum(span => span.end.micros() - span.start.micros())
+}
+
+pub proof fn length_is_count(spans: [Span], start: Int, end: Int) {
+  require are_apart(spans)
+  require every instant: Int {
+    if covers(spans, instant) { start <= instant < end }
+  }
+
+  claim total_length(spans) == count_covered(spans, start, end)
+
+  if spans.last() is some(last) {
+    earlier = spans[..spans.size - 1]
+    prove spans == earlier + [last]
+    prove covers(spans, last.start.micros()) and covers(spans, last.end.micros() - 1)
+    length_is_count(earlier, start, end)
+    lengths_add(earlier, last, start, end)
+  } else {
+    nothing_is_covered(start, end)
+  }
+}
