@@ -10,6 +10,7 @@ import tasks
 import ./game_server { GameServer, Listing }
 import ./periods { Period }
 import ./report
+import ./search { Scope }
 import ./settlement
 import ./spans { Span }
 
@@ -92,8 +93,7 @@ fn run(options: Options) {
   window = periods.extent(excused) else fail Failure.bad_input("the file has no periods")
   server = game_server.from_env() catch e { fail Failure.bad_input("{e}") }
 
-  has_outage = excused.any(period => period.player is none)
-  on_leave = Set.of(excused.filter_map(period => period.player))
+  scope = Scope.of(excused)
   if window.end > Clock.now() {
     warn("only time that has passed is credited, so run this again after {window.end}")
   }
@@ -101,8 +101,7 @@ fn run(options: Options) {
   var players = Set<Text>(), ruled = 0, unsettled = 0
   for_each_page(server, window, listings => {
     for game in listings { players.extend([game.white, game.black]) }
-    candidates =
-      listings.filter(game => has_outage or on_leave.has(game.white) or on_leave.has(game.black))
+    candidates = listings.filter(game => scope.includes(game))
     outcomes = tasks.map(candidates, max_tasks: games_at_once, game => {
       outcome_of(server, game.id, excused, options.is_dry_run)
     })
@@ -125,7 +124,7 @@ fn run(options: Options) {
     io.write_stdout(output) catch e { fail Failure.incomplete("can't print the rulings: {e}") }
   })
 
-  for player in on_leave {
+  for player in scope.on_leave {
     if not players.has(player) {
       warn("the server listed no game of {player}'s, so check the name")
     }
