@@ -7,6 +7,7 @@ import csv
 import io
 import system
 import tasks
+import web
 import ./game_server { GameServer, Listing }
 import ./periods { Period }
 import ./report
@@ -18,6 +19,30 @@ must only panic explicitly
 
 // Nothing else can send a correction, so the claims of `settle` cover them all.
 claim never uses GameServer.correct except [settlement.settle]
+
+// Each game is settled with the periods in the file, and as a dry run if that was asked for.
+claim before settlement.settle(_, _, excused, is_dry_run) {
+  are_from_the_file(excused)
+    and any cli.read<Options> returned options { is_dry_run == options.is_dry_run }
+}
+
+// The only request that changes anything is a correction, and a dry run makes none.
+claim never uses network except [web.Client.request, GameServer.correct]
+claim before web.Client.request(_, _, call) { call.method == "GET" }
+
+claim before GameServer.correct {
+  any cli.read<Options> returned options { not options.is_dry_run }
+}
+
+spec fn are_from_the_file(excused: [Period]) -> Bool {
+  any cli.read<Options> returned options {
+    any io.read_text(path) returned text {
+      path == options.file.path() and any periods.parse(parsed_text) returned parsed {
+        parsed_text == text and parsed == excused
+      }
+    }
+  }
+}
 
 const games_at_once = 8
 
