@@ -11,7 +11,7 @@ import web
 import ./game_server { GameServer, Listing }
 import ./periods { Period }
 import ./report
-import ./search { Scope }
+import ./search { Scope, concerns }
 import ./settlement
 import ./spans { Span }
 
@@ -32,6 +32,11 @@ claim before web.Client.request(_, _, call) { call.method == "GET" }
 
 claim before GameServer.correct {
   any cli.read<Options> returned options { not options.is_dry_run }
+}
+
+// The server is asked for the games that were in play at any time in the file's periods.
+claim before settle_all(_, window, excused, _) {
+  are_from_the_file(excused) and periods.extent(excused) == window
 }
 
 spec fn are_from_the_file(excused: [Period]) -> Bool {
@@ -61,6 +66,8 @@ type Failure = bad_input(Text) | incomplete(Text)
 // What became of one game, in words for the arbiter.
 type Outcome = unaffected | ruled(Text) | unsettled(Text)
 
+data Tally { ruled: Size = 0, unsettled: Size = 0 }
+
 fn warn(message: Str) { Log.line("restitute: {system.unquoted_line(message)}") }
 
 fn read_periods(file: Path) -> List<Period> {
@@ -74,6 +81,9 @@ fn read_periods(file: Path) -> List<Period> {
 }
 
 fn outcome_of(server: GameServer, id: Str, excused: [Period], is_dry_run: Bool) -> Outcome {
+  claim settlement.settle(id: id) called
+  claim (result is :unsettled(_)) == (settlement.settle failed _)
+
   result = settlement.settle(server, id, excused, is_dry_run) catch unsettled {
     state = if unsettled.is_in_doubt {
       "may or may not have been corrected"
@@ -88,66 +98,108 @@ fn outcome_of(server: GameServer, id: Str, excused: [Period], is_dry_run: Bool) 
   :ruled(report.ruling_text(settled.game, settled.ruling, is_dry_run))
 }
 
-// Passes on each page of the games that were in play during `window`. Play goes on meanwhile and
-// can shift the pages, so a game that's listed again is left out.
-fn for_each_page(server: GameServer, window: Span, handle: fn([Listing]) fails Failure) {
-  var ids = Set<Text>(), cursors = Set<Text>()
+fn settle_each(
+  server: GameServer,
+  listings: [Listing],
+  excused: [Period],
+  is_dry_run: Bool,
+) -> List<Outcome> {
+  claim every listing in listings { settlement.settle(id: listing.id) called }
+  claim settlement.settle never failed or any outcome in result { outcome is :unsettled(_) }
+
+  tasks.map(listings, max_tasks: games_at_once, game => {
+    outcome_of(server, game.id, excused, is_dry_run)
+  })
+}
+
+// Settles these games, prints their rulings, and names those that couldn't be settled.
+fn settle_page(
+  server: GameServer,
+  listings: [Listing],
+  excused: [Period],
+  is_dry_run: Bool,
+  edit tally: Tally,
+) {
+  claim every listing in listings { settlement.settle(id: listing.id) called }
+  claim if tally.unsettled == 0 { old tally.unsettled == 0 and settlement.settle never failed }
+
+  outcomes = settle_each(server, listings, excused, is_dry_run)
+  var output = ""
+  for at, outcome in outcomes {
+    invariant if tally.unsettled == 0 {
+      old tally.unsettled == 0 and every done in outcomes[..at] { done is not :unsettled(_) }
+    }
+
+    match outcome {
+      :unaffected => {}
+      :ruled(text) => {
+        output.add(text)
+        tally.ruled += 1
+      }
+      :unsettled(message) => {
+        warn(message)
+        tally.unsettled += 1
+      }
+    }
+  }
+
+  io.write_stdout(output) catch e { fail Failure.incomplete("can't print the rulings: {e}") }
+}
+
+// `settle` was called for every listed game of a player who has an excused period.
+spec fn none_was_skipped(excused: [Period]) -> Bool {
+  not any GameServer.page returned page {
+    any listing in page.games {
+      concerns(excused, listing) and settlement.settle(id: listing.id) never called
+    }
+  }
+}
+
+// Goes through the games that were in play during `window`, a page at a time.
+fn settle_all(server: GameServer, window: Span, excused: [Period], is_dry_run: Bool) {
+  // It starts at the first page, and follows each to the next.
+  claim before GameServer.page(_, asked_for, cursor) {
+    asked_for == window
+      and if cursor is none {
+        GameServer.page never called
+      } else {
+        last GameServer.page returned page and page.next == cursor
+      }
+  }
+
+  claim if succeeds { last GameServer.page returned page and page.next is none }
+  claim if succeeds { none_was_skipped(excused) }
+  claim if succeeds { settlement.settle never failed }
+
+  scope = Scope.of(excused)
+  var players = Set<Text>(), ids = Set<Text>(), cursors = Set<Text>()
   var cursor: Text? = none
+  var tally = Tally {}
   loop {
+    invariant every id in ids { settlement.settle(id: id) called }
+    invariant none_was_skipped(excused)
+    invariant tally.unsettled > 0 or settlement.settle never failed
+    invariant if cursor is none {
+      GameServer.page never called
+    } else {
+      last GameServer.page returned page and page.next == cursor
+    }
+
     page = server.page(window, cursor) catch e {
       fail Failure.incomplete("can't list all the games: {e.operator_message()}")
     }
 
-    var listings = List<Listing>()
-    for listing in page.games {
-      if ids.add(listing.id) { listings.push(listing) }
-    }
+    for game in page.games { players.extend([game.white, game.black]) }
+    candidates = scope.new_candidates(page.games, edit ids)
+    settle_page(server, candidates, excused, is_dry_run, edit tally)
 
-    handle(listings)
-    next = page.next else return
+    next = page.next else break
     if not cursors.add(next) {
       fail Failure.incomplete("can't list all the games: the server's pages go in a circle")
     }
 
     cursor = next
   }
-}
-
-fn run(options: Options) {
-  excused = read_periods(options.file.path())
-  window = periods.extent(excused) else fail Failure.bad_input("the file has no periods")
-  server = game_server.from_env() catch e { fail Failure.bad_input("{e}") }
-
-  scope = Scope.of(excused)
-  if window.end > Clock.now() {
-    warn("only time that has passed is credited, so run this again after {window.end}")
-  }
-
-  var players = Set<Text>(), ruled = 0, unsettled = 0
-  for_each_page(server, window, listings => {
-    for game in listings { players.extend([game.white, game.black]) }
-    candidates = listings.filter(game => scope.includes(game))
-    outcomes = tasks.map(candidates, max_tasks: games_at_once, game => {
-      outcome_of(server, game.id, excused, options.is_dry_run)
-    })
-
-    var output = ""
-    for outcome in outcomes {
-      match outcome {
-        :unaffected => {}
-        :ruled(text) => {
-          output.add(text)
-          ruled += 1
-        }
-        :unsettled(message) => {
-          warn(message)
-          unsettled += 1
-        }
-      }
-    }
-
-    io.write_stdout(output) catch e { fail Failure.incomplete("can't print the rulings: {e}") }
-  })
 
   for player in scope.on_leave {
     if not players.has(player) {
@@ -155,14 +207,28 @@ fn run(options: Options) {
     }
   }
 
-  if unsettled > 0 {
-    fail Failure.incomplete("{unsettled.with_noun("game", "games")} couldn't be settled")
+  if tally.unsettled > 0 {
+    fail Failure.incomplete("{tally.unsettled.with_noun("game", "games")} couldn't be settled")
   }
 
-  if ruled == 0 { warn("no game was affected") }
+  if tally.ruled == 0 { warn("no game was affected") }
+}
+
+fn run(options: Options) {
+  excused = read_periods(options.file.path())
+  window = periods.extent(excused) else fail Failure.bad_input("the file has no periods")
+  server = game_server.from_env() catch e { fail Failure.bad_input("{e}") }
+  if window.end > Clock.now() {
+    warn("only time that has passed is credited, so run this again after {window.end}")
+  }
+
+  settle_all(server, window, excused, options.is_dry_run)
 }
 
 fn main() -> u8 {
+  // `cli.report` chooses the exit code for a command line that isn't accepted.
+  claim cli.read<Options> failed _ or (result == 0) == (settle_all returned _)
+
   options = cli.read<Options>("restitute") catch e { return cli.report(e) }
   run(options) catch failure {
     match failure {

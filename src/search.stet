@@ -26,6 +26,33 @@ pub fn Scope.includes(self, listing: Listing) -> Bool {
   @has_outage or @on_leave.has(listing.white) or @on_leave.has(listing.black)
 }
 
+// Returns the listings that pass the filter, and adds their ids to `seen`. Play goes on during a
+// run and can shift the pages, so a game that's listed again is left out.
+pub fn Scope.new_candidates(self, listings: [Listing], edit seen: Set<Text>) -> List<Listing> {
+  claim every listing in listings {
+    if @includes(listing) { seen.has(listing.id) }
+  }
+
+  claim every id in seen {
+    (old seen).has(id) or any listing in result { listing.id == id }
+  }
+
+  var candidates = List<Listing>()
+  for at, listing in listings {
+    invariant every done in listings[..at] {
+      if @includes(done) { seen.has(done.id) }
+    }
+
+    invariant every id in seen {
+      (old seen).has(id) or any found in candidates { found.id == id }
+    }
+
+    if @includes(listing) and seen.add(listing.id) { candidates.push(listing) }
+  }
+
+  candidates
+}
+
 // A game that's affected was in play during the window that's asked for, so the server has to list
 // it, and its listing then passes the filter.
 pub proof fn no_affected_game_is_left_out(game: Game, periods: [Period], listing: Listing) {
