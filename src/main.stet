@@ -39,6 +39,19 @@ claim before settle_all(_, window, excused, _) {
   are_from_the_file(excused) and periods.extent(excused) == window
 }
 
+// All that's printed is the rulings of games that were settled.
+claim never uses Stdout except [io.write_stdout, cli.read, cli.report]
+
+claim before io.write_stdout(output) {
+  any report.ruling_text returned text { output == text.bytes }
+}
+
+claim before report.ruling_text(game, ruling, is_worded_as_due) {
+  any settlement.settle(_, _, _, is_dry_run) returned some(settled) {
+    game == settled.game and ruling == settled.ruling and is_worded_as_due == is_dry_run
+  }
+}
+
 spec fn are_from_the_file(excused: [Period]) -> Bool {
   any cli.read<Options> returned options {
     any io.read_text(path) returned text {
@@ -106,6 +119,13 @@ fn settle_each(
 ) -> List<Outcome> {
   claim every listing in listings { settlement.settle(id: listing.id) called }
   claim settlement.settle never failed or any outcome in result { outcome is :unsettled(_) }
+  claim every settlement.settle(_, _, _, is_dry) returned r {
+    if r is some(settled) {
+      any outcome in result {
+        outcome is :ruled(text) and text == report.ruling_text(settled.game, settled.ruling, is_dry)
+      }
+    }
+  }
 
   tasks.map(listings, max_tasks: games_at_once, game => {
     outcome_of(server, game.id, excused, is_dry_run)
@@ -122,9 +142,9 @@ fn settle_page(
 ) {
   claim every listing in listings { settlement.settle(id: listing.id) called }
   claim if tally.unsettled == 0 { old tally.unsettled == 0 and settlement.settle never failed }
+  claim if succeeds { no_ruling_was_lost() }
 
   outcomes = settle_each(server, listings, excused, is_dry_run)
-  var output = ""
   for at, outcome in outcomes {
     invariant if tally.unsettled == 0 {
       old tally.unsettled == 0 and every done in outcomes[..at] { done is not :unsettled(_) }
@@ -132,10 +152,7 @@ fn settle_page(
 
     match outcome {
       :unaffected => {}
-      :ruled(text) => {
-        output.add(text)
-        tally.ruled += 1
-      }
+      :ruled(_) => tally.ruled += 1
       :unsettled(message) => {
         warn(message)
         tally.unsettled += 1
@@ -143,7 +160,30 @@ fn settle_page(
     }
   }
 
-  io.write_stdout(output) catch e { fail Failure.incomplete("can't print the rulings: {e}") }
+  print_rulings(outcomes)
+}
+
+fn print_rulings(outcomes: [Outcome]) {
+  claim if succeeds {
+    every outcome in outcomes {
+      if outcome is :ruled(text) { was_printed(text) }
+    }
+  }
+
+  for outcome in outcomes {
+    :ruled(text) = outcome else continue
+    io.write_stdout(text) catch e { fail Failure.incomplete("can't print the rulings: {e}") }
+  }
+}
+
+spec fn was_printed(text: Str) -> Bool {
+  any io.write_stdout(output) returned _ { output == text.bytes }
+}
+
+spec fn no_ruling_was_lost() -> Bool {
+  not any settlement.settle(_, _, _, is_dry_run) returned some(settled) {
+    not was_printed(report.ruling_text(settled.game, settled.ruling, is_dry_run))
+  }
 }
 
 // `settle` was called for every listed game of a player who has an excused period.
@@ -169,7 +209,7 @@ fn settle_all(server: GameServer, window: Span, excused: [Period], is_dry_run: B
 
   claim if succeeds { last GameServer.page returned page and page.next is none }
   claim if succeeds { none_was_skipped(excused) }
-  claim if succeeds { settlement.settle never failed }
+  claim if succeeds { settlement.settle never failed and no_ruling_was_lost() }
 
   scope = Scope.of(excused)
   var players = Set<Text>(), ids = Set<Text>(), cursors = Set<Text>()
@@ -177,7 +217,7 @@ fn settle_all(server: GameServer, window: Span, excused: [Period], is_dry_run: B
   var tally = Tally {}
   loop {
     invariant every id in ids { settlement.settle(id: id) called }
-    invariant none_was_skipped(excused)
+    invariant none_was_skipped(excused) and no_ruling_was_lost()
     invariant tally.unsettled > 0 or settlement.settle never failed
     invariant if cursor is none {
       GameServer.page never called
