@@ -7,6 +7,7 @@ import server/scenarios {
 import ./fake_server { FakeServer, Gateway }
 import ./games { Game }
 import ./samples { ended_game, game_in_play, hours }
+import ./ticking_clock { Excuse, Story, period_of, record_of, replay }
 
 with scenarios
 with Peers = FakeServer {}
@@ -172,6 +173,93 @@ test "a record that doesn't say whether the game has ended gets no credit" {
     expect run.exit_code == 1 and run.stdout == ""
     expect run.stderr.contains("game 1 wasn't changed") and run.stderr.contains("ending")
     expect since.outgoing_calls("POST").is_empty()
+  })
+}
+
+// ## Against a clock that ticks
+
+type Excuses = List<Excuse> where 1 <= it.size <= 3
+type Runs = List<Excuses> where 1 <= it.size <= 3
+
+fn file_of(excuses: [Excuse]) -> Text {
+  var text = "kind,player,start,end\n"
+  for excuse in excuses {
+    period = period_of(excuse)
+    who = if period.player is some(player) { "leave,{player}" } else { "outage," }
+    text.add("{who},{period.span.start},{period.span.end}\n")
+  }
+
+  text
+}
+
+fn hours_text(count: Int) -> Text {
+  if count == 0 { return "0s" }
+  if count < 24 { return "{count}h" }
+  if count % 24 == 0 { "{count / 24}d" } else { "{count / 24}d {count % 24}h" }
+}
+
+fn is_reopened_by(story: Story, excuses: [Excuse]) -> Bool {
+  played = replay(story, excuses)
+  story.is_forfeit and played.credits[played.mover] > 0 and played.expired_on[played.mover] is none
+}
+
+// Returns what a run should print, if earlier runs have had the excuses in `earlier`.
+fn expected_ruling(story: Story, earlier: [Excuse], run: [Excuse]) -> Text {
+  excused = replay(story, run).credits
+  if excused == [0, 0] { return "" }
+
+  played = replay(story, earlier + run)
+  loser = ["ann", "bo"][played.mover]
+  verdict: Text = if not story.is_forfeit {
+    "play continues"
+  } else if is_reopened_by(story, earlier) {
+    "play continues, having been reopened earlier"
+  } else if played.expired_on[played.mover] is some(move) {
+    "the forfeit stands, since {loser}'s corrected clock still expired on move {move}"
+  } else if excused[played.mover] == 0 {
+    "the forfeit stands, since {loser}'s clock didn't run in an excused period"
+  } else {
+    "reopened, since {loser}'s corrected clock had not expired"
+  }
+
+  var text = "Game 1, ann v bo: {verdict}.\n"
+  for side, player in ["ann (White)", "bo (Black)"] {
+    added = played.credits[side] - replay(story, earlier).credits[side]
+    text.add(if added == 0 { "  {player}: nothing" } else { "  {player}: {hours_text(added)}" })
+    text.add(" credited")
+    if excused[side] > added {
+      text.add(" ({hours_text(excused[side] - added)} was credited earlier)")
+    }
+
+    clock = played.clocks[side]
+    text.add(
+      if clock < 0 { ", {hours_text(-clock)} over\n" } else { ", {hours_text(clock)} left\n" }
+    )
+  }
+
+  text
+}
+
+test "run after run, what's printed and what's stored match a clock that ticks" (
+  story: Story,
+  runs: Runs,
+) {
+  with_games([record_of(story)], () => {
+    var earlier = List<Excuse>()
+    for excuses in runs {
+      write_file("periods.csv", file_of(excuses))
+      run = run_command("periods.csv")
+      expect run.exit_code == 0 and run.stdout == expected_ruling(story, earlier, excuses)
+
+      earlier.extend(excuses)
+      expect hours_credited("1") == replay(story, earlier).credits.sum()
+      expect (stored("1").ending is none)
+        == (not story.is_forfeit or is_reopened_by(story, earlier))
+
+      since = checkpoint()
+      expect run_command("periods.csv").exit_code == 0
+      expect since.outgoing_calls("POST").is_empty()
+    }
   })
 }
 

@@ -1,5 +1,6 @@
-import ./games { Ending, TimeControl }
+import ./games { Ending }
 import ./samples { ended_game, game_in_play, hour, hours, leave, outage }
+import ./ticking_clock { Excuse, Story, period_of, record_of, replay }
 
 fn ruling_on(game: Game, periods: [Period]) -> Ruling {
   decide(game, periods) else panic("the game should be affected")
@@ -84,78 +85,6 @@ test "any other result stands, with no credit" {
 
 // ## Against a clock that ticks
 
-type Hour = Int where 0 <= it <= 16
-type Hours = Int where 1 <= it <= 6
-type Who = everyone | ann | bo
-data Excuse { who: Who, start: Hour, length: Hours }
-
-data Story {
-  moves: List<Hour>,
-  end: Hour,
-  is_forfeit: Bool,
-  pause: (Hour, Hours)?,
-  initial: Hours,
-  bonus: Hours,
-  bonus_moves: Hours,
-}
-
-data Replay { credits: [Int; 2], has_expired: [Bool; 2], mover: Size }
-
-// Plays the game an hour at a time, on clocks that stop whenever the player to move is excused.
-fn replay(story: Story, excuses: [Excuse]) -> Replay {
-  var state = Replay { credits: [0, 0], has_expired: [false, false], mover: 0 }
-  var clocks: [Int; 2] = [story.initial, story.initial], moves_made = [0, 0]
-  for now in 0..=story.end {
-    for _ in 0..story.moves.count(move => move == now) {
-      moves_made[state.mover] += 1
-      if moves_made[state.mover] % story.bonus_moves == 0 { clocks[state.mover] += story.bonus }
-      state.mover = 1 - state.mover
-    }
-
-    if now == story.end { break }
-    if story.pause is some((start, length)) and start <= now < start + length { continue }
-    opponent: Who = if state.mover == 0 { :bo } else { :ann }
-    if excuses.any(
-      excuse => excuse.who != opponent and excuse.start <= now < excuse.start + excuse.length
-    ) {
-      state.credits[state.mover] += 1
-    } else {
-      clocks[state.mover] -= 1
-      if clocks[state.mover] == 0 { state.has_expired[state.mover] = true }
-    }
-  }
-
-  state
-}
-
-fn record_of(story: Story) -> Game {
-  moves = story.moves.map(move => Int(move)).filter(move => move <= story.end).sorted()
-  game = if story.is_forfeit {
-    ended_game(moves, :timeout, story.end)
-  } else {
-    game_in_play(moves, story.end)
-  }
-
-  Game {
-    ..game,
-    control: TimeControl {
-      initial_seconds: u32(story.initial * 3600),
-      bonus_seconds: u32(story.bonus * 3600),
-      bonus_moves: story.bonus_moves,
-    },
-    pauses: if story.pause is some((start, length)) { [hours(start, start + length)] } else { [] },
-  }
-}
-
-fn period_of(excuse: Excuse) -> Period {
-  end = excuse.start + excuse.length
-  if excuse.who is :everyone {
-    outage(excuse.start, end)
-  } else {
-    leave(excuse.who.name, excuse.start, end)
-  }
-}
-
 test "however the periods are split between runs, the result matches a clock that ticks" (
   story: Story,
   runs: List<List<Excuse>>,
@@ -177,5 +106,5 @@ test "however the periods are split between runs, the result matches a clock tha
   expect game.corrections.any(correction => correction.reopens)
     == (story.is_forfeit
       and expected.credits[expected.mover] > 0
-      and not expected.has_expired[expected.mover])
+      and expected.expired_on[expected.mover] is none)
 }
