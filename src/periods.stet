@@ -61,6 +61,18 @@ pub table Problem      | message: Str {
 pub data BadLine { line: Int, problem: Problem }
 
 pub fn parse(text: Str) -> List<Period> {
+  // A row with a mistake is never skipped, and no period is lost or made up.
+  claim if succeeds { parse_period never failed }
+  claim if succeeds {
+    every parse_period returned period { result.has(period) }
+  }
+
+  claim if succeeds {
+    every period in result {
+      any parse_period returned row { row == period }
+    }
+  }
+
   var reader = csv.named_reader(text, ',')
   if reader.names.map(name => Text(name.trim())) != ["kind", "player", "start", "end"] {
     fail BadLine { line: 1, problem: :header }
@@ -81,6 +93,19 @@ pub fn parse(text: Str) -> List<Period> {
 
 // The kind is spelled out so that leave with a forgotten name can't excuse everyone.
 fn parse_period(kind: Str, player: Str, start_text: Str, end_text: Str) -> Period {
+  claim succeeds
+    == (((kind == "outage" and player == "") or (kind == "leave" and player != ""))
+      and time.parse(start_text) is some(from)
+      and time.parse(end_text) is some(to)
+      and from < to)
+  claim if succeeds {
+    if kind == "outage" { result.player is none } else { result.player == player }
+  }
+
+  claim if succeeds {
+    time.parse(start_text) == result.span.start and time.parse(end_text) == result.span.end
+  }
+
   match kind {
     "outage" => if not player.is_empty() { fail Problem.outage_with_player }
     "leave" => if player.is_empty() { fail Problem.leave_with_no_player }
