@@ -102,3 +102,11 @@ test "only a clear answer counts as applied or refused" {
   expect reply_to_correction(403) is :refused(_)
   expect reply_to_correction(each(200, 202, 204, 303, 500, 504)) is :unknown(_)
 }
+
+test "a busy server is asked again only if it can't have applied the correction" {
+  (status, reply) = each((429, Reply.applied), (503, Reply.unknown("the server answered 503")))
+  busy = web.reply(u16(status), headers: [("retry-after", "1")])
+  with Http = web.FakeHttp { replies: [busy, web.reply(201)] } {
+    expect test_server().correct(game_in_play([], now: 20), a_correction()) == reply
+  }
+}

@@ -382,6 +382,16 @@ test "a correction that's applied is reported as done, even if a gateway then hi
   })
 }
 
+test "an earlier run's correction isn't mistaken for one that was lost" {
+  with_games([ended_game([], :timeout, at: 55)], () => {
+    expect run_command("outage.csv").exit_code == 0
+    Peers.gateway = Gateway { reply: FakeResponse { status: 502 }, forwards: false }
+    run = run_command("leave.csv")
+    expect run.exit_code == 1 and run.stdout == ""
+    expect hours_credited("1") == 6
+  })
+}
+
 test "a run stops once its rulings can't be printed" {
   with_games(one_of_each(), () => {
     process = start_command("outage.csv")
