@@ -61,7 +61,8 @@ pub table Problem      | message: Str {
 pub data BadLine { line: Int, problem: Problem }
 
 pub fn parse(text: Str) -> List<Period> {
-  // A row with a mistake is never skipped, and no period is lost or made up.
+  // It reads to the end. A row that fails to parse stops it, and no period is lost or made up.
+  claim if succeeds { last csv.Reader.next returned false }
   claim if succeeds { parse_period never failed }
   claim if succeeds {
     every parse_period returned period { result.has(period) }
