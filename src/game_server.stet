@@ -7,7 +7,7 @@ import ./spans { Span }
 
 pub type GameServer { api: web.Client }
 
-// The client repeats a read that fails.
+// The client repeats a read that fails, but a write only if it's known not to have happened.
 pub fn from_env() -> GameServer {
   api = web.from_env(url: "CHESS_SERVER_URL", bearer: "CHESS_SERVER_TOKEN")
   GameServer { api: web.Client { ..api, retry: web.Retry {} } }
@@ -77,13 +77,11 @@ pub fn GameServer.correct(self, game: Game, correction: Correction) -> Reply {
     :unknown(_) => sent.status() != 201
   }
 
-  // This is repeated only if it's known not to have happened. By default that includes a 503 with
-  // Retry-After, but API.md promises it only of a 4xx.
-  api = web.Client { ..@api, retry: web.Retry { statuses: [429] } }
   body = json.encode(Submission { version: game.version, correction })
-  sent = api.send("/games/{game.id}/corrections", web.Request { method: "POST", body: :json(body) })
+  sent =
+    @api.send("/games/{game.id}/corrections", web.Request { method: "POST", body: :json(body) })
 
-  // Any other 2xx may come from something in front of the server, such as a sign-in page.
+  // Any other 2xx may be a gateway's sign-in page, and even a 503 may follow an applied correction.
   match sent.status() {
     some(201) => :applied
     some(409) if sent.shows_not_done() => :game_changed

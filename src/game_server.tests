@@ -106,7 +106,8 @@ test "only a clear answer counts as applied or refused" {
 test "a busy server is asked again only if it can't have applied the correction" {
   (status, reply) = each((429, Reply.applied), (503, Reply.unknown("the server answered 503")))
   busy = web.reply(u16(status), headers: [("retry-after", "1")])
+  server = GameServer { api: web.Client { ..test_server().api, retry: web.Retry {} } }
   with Http = web.FakeHttp { replies: [busy, web.reply(201)] } {
-    expect test_server().correct(game_in_play([], now: 20), a_correction()) == reply
+    expect server.correct(game_in_play([], now: 20), a_correction()) == reply
   }
 }
