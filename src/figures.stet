@@ -101,7 +101,6 @@ pub proof fn nothing_owed_shows_nothing(game: Game, periods: [Period], ruling: R
   claim ruling.verdict is :result_stands(_) or Figures.of(game, ruling, side).credited == 0
 
   figures_are_true(game, periods, ruling, side)
-  count_range(instants(game), instant => is_due(game, periods, side, instant))
 }
 
 // After a forfeit, the clock that's shown is the one on the corrected record. So a player who's

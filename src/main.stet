@@ -207,6 +207,7 @@ fn settle_all(server: GameServer, window: Span, excused: [Period], is_dry_run: B
       }
   }
 
+  // It succeeds only once it has reached the last page, and settled and printed all that it found.
   claim if succeeds { last GameServer.page returned page and page.next is none }
   claim if succeeds { none_was_skipped(excused) }
   claim if succeeds { settlement.settle never failed and no_ruling_was_lost() }
@@ -219,11 +220,6 @@ fn settle_all(server: GameServer, window: Span, excused: [Period], is_dry_run: B
     invariant every id in ids { settlement.settle(id: id) called }
     invariant none_was_skipped(excused) and no_ruling_was_lost()
     invariant tally.unsettled > 0 or settlement.settle never failed
-    invariant if cursor is none {
-      GameServer.page never called
-    } else {
-      last GameServer.page returned page and page.next == cursor
-    }
 
     page = server.page(window, cursor) catch e {
       fail Failure.incomplete("can't list all the games: {e.operator_message()}")

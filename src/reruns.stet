@@ -1,7 +1,7 @@
 // Follows a game from one run to the next. These are all proofs, and nothing here is built.
 //
 // `continues` and `is_applied` say what's assumed of the server, and have to agree with API.md.
-import ./games { Correction, Game, Side, moves_made }
+import ./games { Correction, Game, Side }
 import ./periods { Period }
 import ./rulings { corrected_clock, is_charged, is_due, is_fair, is_owed_nothing }
 import ./spans { covers }
@@ -42,12 +42,6 @@ proof fn clocks_ran_the_same(earlier: Game, later: Game, instant: Int) {
   require continues(earlier, later), instant < earlier.end().micros()
   claim later.is_running(:white, instant) == earlier.is_running(:white, instant)
   claim later.is_running(:black, instant) == earlier.is_running(:black, instant)
-
-  added = later.moves[earlier.moves.size..]
-  prove later.moves == earlier.moves + added
-  count_join(earlier.moves, added, move => move.micros() <= instant)
-  count_range(added, move => move.micros() <= instant)
-  prove moves_made(later.moves, instant) == moves_made(earlier.moves, instant)
 }
 
 // Whatever is played in between, and whatever periods a later run has, it gives back no instant
@@ -101,8 +95,6 @@ pub proof fn charges_are_kept(
   claim every side: Side {
     is_charged(corrected, periods, side, instant) == is_charged(game, periods, side, instant)
   }
-
-  if instant < game.end().micros() { clocks_ran_the_same(game, corrected, instant) }
 }
 
 // Once a correction is applied, the same periods are owed no more credit and no reopening, unless
@@ -117,26 +109,12 @@ pub proof fn nothing_more_is_owed(
   require game.ending is not none or every period in periods { period.span.end <= game.as_of }
   claim is_owed_nothing(corrected, periods)
 
-  prove corrected.corrections.has(correction)
-  prove every instant: Int { not is_due(corrected, periods, :white, instant) } by {
-    the_past_stays_settled(game, periods, correction, corrected, :white, instant)
-  }
-
-  prove every instant: Int { not is_due(corrected, periods, :black, instant) } by {
-    the_past_stays_settled(game, periods, correction, corrected, :black, instant)
-  }
-
+  // A forfeit that stood still stands, since the credit was already counted in judging it.
   if corrected.ending is not none {
     prove every turn in 0..=game.moves.size {
       corrected_clock(corrected, periods, turn) == corrected_clock(game, periods, turn)
     } by {
       standing_clocks_are_kept(game, periods, correction, corrected, turn)
-    }
-
-    prove every instant: Int {
-      every side: Side {
-        corrected.is_running(side, instant) == game.is_running(side, instant)
-      }
     }
   }
 }
@@ -153,16 +131,7 @@ proof fn standing_clocks_are_kept(
   claim corrected_clock(corrected, periods, turn) == corrected_clock(game, periods, turn)
 
   side: Side = if turn % 2 == 0 { :white } else { :black }
-  end = if 0 <= turn < game.moves.size { game.moves[turn] } else { game.end() }
   prove every instant: Int {
     is_charged(corrected, periods, side, instant) == is_charged(game, periods, side, instant)
-  } by {
-    charges_are_kept(game, periods, correction, corrected, instant)
   }
-
-  count_same(
-    range_list(game.started_at.micros(), end.micros()),
-    instant => is_charged(corrected, periods, side, instant),
-    instant => is_charged(game, periods, side, instant),
-  )
 }

@@ -38,15 +38,7 @@ pub fn Scope.new_candidates(self, listings: [Listing], edit seen: Set<Text>) -> 
   }
 
   var candidates = List<Listing>()
-  for at, listing in listings {
-    invariant every done in listings[..at] {
-      if @includes(done) { seen.has(done.id) }
-    }
-
-    invariant every id in seen {
-      (old seen).has(id) or any found in candidates { found.id == id }
-    }
-
+  for listing in listings {
     if @includes(listing) and seen.add(listing.id) { candidates.push(listing) }
   }
 

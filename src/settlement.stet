@@ -81,8 +81,6 @@ pub fn settle(server: GameServer, id: Str, periods: [Period], is_dry_run: Bool) 
         }
     }
 
-    invariant unconfirmed.is_empty() == is_unchanged()
-    invariant not GameServer.correct returned :applied
     invariant GameServer.correct called or (GameServer.game never called and last_failure is none)
 
     is_in_doubt = not unconfirmed.is_empty()

@@ -64,6 +64,8 @@ pub fn TimeSet.without(self, other: TimeSet) -> TimeSet {
   var next: Size = 0  // The holes before this one end before anything that's left to look at.
   for at, span in @spans {
     invariant next <= other.spans.size and are_apart(kept)
+
+    // This is why one pass over the holes is enough.
     invariant every later in @spans[at..] {
       every hole in other.spans[..next] { hole.end <= later.start }
     }
@@ -109,7 +111,6 @@ pub fn TimeSet.length_in(self, window: Span) -> Int {
   claim result == count_covered(@spans, window.start.micros(), window.end.micros())
 
   var length = 0
-  proof nothing_is_covered(window.start.micros(), window.end.micros())
   for at, span in @spans {
     proof lengths_add(@spans[..at], span, window.start.micros(), window.end.micros())
     start = max(span.start, window.start)
@@ -123,8 +124,6 @@ pub fn TimeSet.length_in(self, window: Span) -> Int {
 pub spec fn count_covered(spans: [Span], start: Int, end: Int) -> Int {
   range_list(start, end).count(instant => covers(spans, instant))
 }
-
-proof fn nothing_is_covered(start: Int, end: Int) { claim count_covered([], start, end) == 0 }
 
 proof fn lengths_add(earlier: [Span], span: Span, start: Int, end: Int) {
   require every other in earlier { other.end <= span.start }
@@ -150,11 +149,8 @@ pub proof fn length_is_count(spans: [Span], start: Int, end: Int) {
 
   if spans.last() is some(last) {
     earlier = spans[..spans.size - 1]
-    prove spans == earlier + [last]
     prove covers(spans, last.start.micros()) and covers(spans, last.end.micros() - 1)
     length_is_count(earlier, start, end)
     lengths_add(earlier, last, start, end)
-  } else {
-    nothing_is_covered(start, end)
   }
 }
