@@ -119,10 +119,11 @@ fn settle_each(
 ) -> List<Outcome> {
   claim every listing in listings { settlement.settle(id: listing.id) called }
   claim settlement.settle never failed or any outcome in result { outcome is :unsettled(_) }
-  claim every settlement.settle(_, _, _, is_dry) returned r {
-    if r is some(settled) {
+  claim every settlement.settle(_, _, _, as_dry_run) returned answer {
+    if answer is some(settled) {
       any outcome in result {
-        outcome is :ruled(text) and text == report.ruling_text(settled.game, settled.ruling, is_dry)
+        outcome is :ruled(text)
+          and text == report.ruling_text(settled.game, settled.ruling, as_dry_run)
       }
     }
   }
