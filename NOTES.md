@@ -20,3 +20,4 @@
 - A game is affected if a player's clock ran during time that this run excuses for that player.
 - Credit is recorded even when a forfeit stands, so that periods from separate runs add up.
 - Players' names have to match the server's exactly, including their case.
+- A game is reported as "wasn't changed" only if every correction for it was refused with a 4xx or never sent. If one got no clear answer and hasn't turned up in the record, it "may or may not have been corrected".

@@ -43,18 +43,34 @@ A credit can't be taken back, so do a dry run first. Only time that has passed i
 
 ## What's proved
 
-These hold for every correction that's sent, judged by the record of the game that was last read and the periods as they were parsed:
+The proofs start from the options, the file's periods and the server's replies as they were parsed. They end at the body of a correction and the numbers in a ruling.
+
+**Every correction that's sent** (src/rulings.stet, src/settlement.stet) is worked out from the file's periods and the record of the game that was last read, and names that record's version.
 - It credits each player with exactly the excused time in which their own clock was running, less what the record shows as credited before. No instant is in it twice, or goes to both players.
 - It reopens the game if, and only if, the game was lost on time, the loser's clock ran in an excused period, and their corrected clock had time left at the end of each of their turns.
 - It's never for a game that ended by resignation, agreement or anything else but time.
+- A dry run sends none, and makes no request but a GET.
 
-It's also proved that the rules call for a correction whenever something is owed, and that a dry run sends none.
+**What's owed is sent** (src/settlement.stet). Outside a dry run, a game counts as settled only if its record shows that nothing is owed, or a correction was answered with 201, or that correction's id turned up in a record. A game is given up on only if it couldn't be read, or a correction was tried.
+
+**No game is skipped** (src/search.stet, src/main.stet). Every affected game was in play during the time that the server is asked about. Once the command line is accepted, the exit code is 0 only if the pages were followed to the last, every listed game of a player with an excused period was settled, and the ruling of each one that's affected was printed.
+
+**The rulings are true** (src/figures.stet). One is printed only for a game that was settled, and its verdict is true of the record that it was made on, down to the turn in which a clock expired. The amount for each player is the length of their spans in the correction. The clock is the record's, plus that amount. If the server follows API.md, a reopened game resumes with those clocks, and the player to move has more than zero.
+
+**A game stays settled** (src/reruns.stet), if the server applies corrections as API.md says, and never rewrites a game's past.
+- Whatever is played in between, and whatever periods a later run has, it gives back no instant that an earlier one did.
+- Once a correction is applied, the same periods are owed nothing more. The exception is a period that wasn't over in a game still in play, which can be owed only for the time since.
 
 ## What's only tested
 
-- That every affected game is found, and that a correction which is called for is sent.
-- Reading the options, the CSV and the server's JSON, and writing a correction as JSON.
-- The printed rulings, including their amounts and clocks.
-- That each minute is credited once, and the output is true, despite moves during a run, lost replies, kills and arbiters who run at once. This depends on the server keeping corrections and checking versions as API.md says, and has only been tried against stand-ins.
+- Parsing the options and the server's JSON, finding each row's cells in the CSV, and the URLs that are called.
+- The wording: turning a verdict and its numbers into text, and naming on standard error each game that couldn't be settled. Whole rulings are compared, run after run, with a model that plays generated games an hour at a time.
+- That a run succeeds when the server works. The proofs allow it to fail with exit code 1.
+- That each correction gets an id of its own.
+- That each minute is credited once, and the output is true, despite moves during a run, lost replies, kills and arbiters who run at once.
 
-A record whose moves are out of order is refused when it's read, and its game is reported as not settled.
+## What's checked at run time, or assumed
+
+A record or a page is refused when it's read if a field is missing, and so is a record whose times are out of order, or that's for another game. The run then exits with 1.
+
+Nothing checks that the server lists every game that it should, under the names in its record, or that it keeps corrections and checks versions as API.md says. The command has only been tried against stand-ins.
