@@ -77,6 +77,26 @@ test "a second run sends nothing, and later leave adds only what's new" {
   })
 }
 
+// Ann's 48 hours and her credit of 6 are used up to the nanosecond when her flag falls. The replay
+// drops the nanoseconds, and so finds a microsecond left.
+test "running again doesn't reopen a game that was fairly lost after its credit" {
+  with_games([game_in_play([10, 11], now: 20)], () => {
+    expect run_command("outage.csv").stdout.contains("ann (White): 6h credited")
+
+    lost = Game { ..ended_game([10, 11], :timeout, at: 55), corrections: stored("1").corrections }
+    body = json.encode(lost)
+      .replace("01T10:00:00.000Z", "01T10:00:00.000000900Z")
+      .replace("01T11:00:00.000Z", "01T11:00:00.000000100Z")
+      .replace("03T07:00:00.000Z", "03T06:59:59.999999200Z")
+    Peers.games["1"] = json.decode<Game>(body)
+
+    run = run_command("outage.csv")
+    expect run.exit_code == 0 and run.stdout.contains("0.000001s left")
+    expect run.stdout.starts_with("Game 1, ann v bo: the forfeit stands")
+    expect stored("1").ending is not none and stored("1").corrections.size == 1
+  })
+}
+
 test "a dry run changes nothing" {
   with_games(one_of_each(), () => {
     since = checkpoint()
