@@ -3,7 +3,7 @@
 // `continues` and `is_applied` say what's assumed of the server, and have to agree with API.md.
 import ./games { Correction, Game, Side }
 import ./periods { Period }
-import ./rulings { corrected_clock, is_charged, is_due, is_fair, is_owed_nothing }
+import ./rulings { corrected_clock, is_charged, is_due, is_fair, is_owed_nothing, ran_excused }
 import ./spans { covers }
 
 // `later` is a later record of the same game. Any moves, pauses, endings and corrections may have
@@ -80,6 +80,31 @@ pub proof fn the_past_stays_settled(
   claim if is_due(later, periods, side, instant) { instant >= game.end().micros() }
 
   if instant < game.end().micros() { clocks_ran_the_same(game, later, instant) }
+}
+
+// Whatever is played in between, and however the game ends, the same periods can later change it
+// only if a clock has run in one of them since the record.
+pub proof fn results_stay_settled(
+  game: Game,
+  periods: [Period],
+  correction: Correction,
+  later: Game,
+) {
+  require is_fair(correction, game, periods)
+  require continues(game, later), later.corrections.has(correction)
+  require every side: Side {
+    every instant: Int {
+      if ran_excused(later, periods, side, instant) { instant < game.end().micros() }
+    }
+  }
+
+  claim is_owed_nothing(later, periods)
+
+  prove every side: Side {
+    every instant: Int { not is_due(later, periods, side, instant) }
+  } by {
+    the_past_stays_settled(game, periods, correction, later, side, instant)
+  }
 }
 
 // A correction leaves the same time counting against each player as the ruling did.
