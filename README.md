@@ -47,7 +47,7 @@ The proofs start from the options, the file's periods and the server's replies a
 
 **Every correction that's sent** (src/rulings.stet, src/settlement.stet) is worked out from the file's periods and the record of the game that was last read, and names that record's version.
 - It credits each player with exactly the excused time in which their own clock was running, less what the record shows as credited before. No instant is in it twice, or goes to both players.
-- It reopens the game if, and only if, the game was lost on time, the loser's clock ran in an excused period, and their corrected clock had time left at the end of each of their turns.
+- It reopens the game if, and only if, the game was lost on time, the loser is due some credit, and their corrected clock had time left at the end of each of their turns.
 - It's never for a game that ended by resignation, agreement or anything else but time.
 - A dry run sends none, and makes no request but a GET.
 
@@ -59,7 +59,7 @@ The proofs start from the options, the file's periods and the server's replies a
 
 **A game stays settled** (src/reruns.stet), if the server applies corrections as API.md says, and never rewrites a game's past.
 - Whatever is played in between, and whatever periods a later run has, it gives back no instant that an earlier one did.
-- Once a correction is applied, the same periods are owed nothing more. The exception is a period that wasn't over in a game still in play, which can be owed only for the time since.
+- Once a correction is applied, the same periods bring no more credit and no reopening, however the game goes on or ends. The exception is when a clock has run in one of them since, as with leave that wasn't over, and then only that time is credited.
 
 ## What's only tested
 

@@ -54,6 +54,7 @@ fn verdict_text(game: Game, ruling: Ruling, is_dry_run: Bool) -> Text {
     }
     :loser_not_excused =>
       "the forfeit stands, since {mover}'s clock didn't run in an excused period"
+    :already_credited => "the forfeit stands, since {mover}'s excused time was already credited"
     :result_stands(reason) => "the {result_name(reason)} stands"
   }
 }

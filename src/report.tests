@@ -41,6 +41,11 @@ test "a forfeit that stands says why" {
     """
   expect text_for(ended_game([5], :timeout, at: 20), [outage(0, 5)])
     .contains("the forfeit stands, since bo's clock didn't run in an excused period.")
+
+  earlier = Correction { id: "a", white: [], black: [hours(6, 9)], reopens: false }
+  credited = Game { ..ended_game([5], :timeout, at: 20), corrections: [earlier] }
+  expect text_for(credited, [outage(6, 9)])
+    .contains("the forfeit stands, since bo's excused time was already credited.")
 }
 
 test "what an earlier run did is told apart" {

@@ -3,7 +3,7 @@
 // `continues` and `is_applied` say what's assumed of the server, and have to agree with API.md.
 import ./games { Correction, Game, Side }
 import ./periods { Period }
-import ./rulings { corrected_clock, is_charged, is_due, is_fair, is_owed_nothing, ran_excused }
+import ./rulings { is_charged, is_due, is_fair, is_owed_nothing, ran_excused }
 import ./spans { covers }
 
 // `later` is a later record of the same game. Any moves, pauses, endings and corrections may have
@@ -133,30 +133,4 @@ pub proof fn nothing_more_is_owed(
   require is_fair(correction, game, periods), is_applied(game, correction, corrected)
   require game.ending is not none or every period in periods { period.span.end <= game.as_of }
   claim is_owed_nothing(corrected, periods)
-
-  // A forfeit that stood still stands, since the credit was already counted in judging it.
-  if corrected.ending is not none {
-    prove every turn in 0..=game.moves.size {
-      corrected_clock(corrected, periods, turn) == corrected_clock(game, periods, turn)
-    } by {
-      standing_clocks_are_kept(game, periods, correction, corrected, turn)
-    }
-  }
-}
-
-proof fn standing_clocks_are_kept(
-  game: Game,
-  periods: [Period],
-  correction: Correction,
-  corrected: Game,
-  turn: Int,
-) {
-  require is_fair(correction, game, periods), is_applied(game, correction, corrected)
-  require corrected.ending is not none
-  claim corrected_clock(corrected, periods, turn) == corrected_clock(game, periods, turn)
-
-  side: Side = if turn % 2 == 0 { :white } else { :black }
-  prove every instant: Int {
-    is_charged(corrected, periods, side, instant) == is_charged(game, periods, side, instant)
-  }
 }

@@ -8,6 +8,7 @@ pub type Verdict =
   | reopened
   | clock_expired(turn: Size)  // The forfeit stands: the corrected clock ran out in this turn.
   | loser_not_excused          // The forfeit stands: only the winner had excused time.
+  | already_credited           // The forfeit stands: the loser has had all their credit.
   | result_stands(Reason)      // The game didn't end on time.
 
 // One player's clock, corrected.
@@ -46,13 +47,13 @@ pub spec fn corrected_clock(game: Game, periods: [Period], turn: Int) -> Int {
     .count(instant => is_charged(game, periods, side, instant))
 }
 
-// The player who was to move lost on time, had excused time, and on the corrected clock had time
+// The player who was to move lost on time, is due some credit, and on the corrected clock had time
 // left at the end of each of their turns.
 pub spec fn was_wrongly_forfeited(game: Game, periods: [Period]) -> Bool {
   loser: Side = if game.moves.size % 2 == 0 { :white } else { :black }
   game.ending is some(ending)
     and ending.reason is :timeout
-    and (any instant: Int { ran_excused(game, periods, loser, instant) })
+    and (any instant: Int { is_due(game, periods, loser, instant) })
     and every turn in 0..=game.moves.size {
       if turn % 2 == game.moves.size % 2 { corrected_clock(game, periods, turn) > 0 }
     }
@@ -79,6 +80,9 @@ pub spec fn Verdict.is_true(self, game: Game, periods: [Period]) -> Bool {
     :clock_expired(turn) => is_forfeit and is_first_expiry(game, periods, turn)
     :loser_not_excused => is_forfeit
       and every instant: Int { not ran_excused(game, periods, loser, instant) }
+    :already_credited => is_forfeit
+      and (any instant: Int { ran_excused(game, periods, loser, instant) })
+      and every instant: Int { not is_due(game, periods, loser, instant) }
     :result_stands(reason) => is_final(game) and game.ending?.reason == reason
   }
 }
@@ -127,7 +131,7 @@ fn account_for(game: Game, periods: [Period], side: Side) -> Account {
 fn judge_forfeit(game: Game, periods: [Period]) -> Verdict {
   proved require game.ending is some(ending) and ending.reason is :timeout
   claim (result is :reopened) == was_wrongly_forfeited(game, periods)
-  claim result is :reopened | :clock_expired(_) | :loser_not_excused
+  claim result is :reopened | :clock_expired(_) | :loser_not_excused | :already_credited
   claim result.is_true(game, periods)
 
   loser = side_in_turn(game.moves.size)
@@ -150,7 +154,11 @@ fn judge_forfeit(game: Game, periods: [Period]) -> Verdict {
     if left <= 0 { return :clock_expired(turn) }
   }
 
-  if account.excused.is_empty() { :loser_not_excused } else { :reopened }
+  if account.excused.is_empty() { return :loser_not_excused }
+
+  // With nothing due, this is the very clock that the server saw run out. The replay may find a
+  // little left on it, since the server can keep finer time.
+  if account.due.is_empty() { :already_credited } else { :reopened }
 }
 
 // Returns none if the game isn't affected.
@@ -175,9 +183,13 @@ pub fn decide(game: Game, periods: [Period]) -> Ruling? {
 // gets its credit, so that another run's periods can add to it.
 pub fn Ruling.correction(self, id: Str) -> Correction? {
   if @verdict is :result_stands(_) { return none }
-  reopens = @verdict is :reopened
-  if @white.due.is_empty() and @black.due.is_empty() and not reopens { return none }
-  Correction { id, white: @white.due.spans, black: @black.due.spans, reopens }
+  if @white.due.is_empty() and @black.due.is_empty() { return none }
+  Correction {
+    id,
+    white: @white.due.spans,
+    black: @black.due.spans,
+    reopens: @verdict is :reopened,
+  }
 }
 
 // ## What a correction does

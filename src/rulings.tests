@@ -52,6 +52,14 @@ test "a forfeit that the periods had no part in stands, even if it came early" {
   expect ruling_on(ended_game([5], :timeout, at: 20), [outage(0, 5)]).verdict == :loser_not_excused
 }
 
+test "a forfeit that came after the credit stands, until the loser is due more" {
+  credited = with_correction(game_in_play([5], now: 20), [leave("bo", 6, 9)])
+  game = Game { ..ended_game([5], :timeout, at: 30), corrections: credited.corrections }
+  expect ruling_on(game, [leave("bo", 6, 9)]).correction("b") is none
+  expect ruling_on(game, [outage(3, 5), leave("bo", 6, 9)]).verdict == :already_credited
+  expect ruling_on(game, [leave("bo", 6, 10)]).verdict == :reopened
+}
+
 test "a clock that ran out in an earlier turn isn't revived by a bonus" {
   game = ended_game([1, 2, 52, 53], :timeout, at: 74)  // Ann's second move was three hours late.
   expect ruling_on(game, [outage(60, 70)]).verdict == :clock_expired(2)
