@@ -137,6 +137,15 @@ test "the arbiter is told when to come back for leave that isn't over" {
   })
 }
 
+test "the arbiter is told to come back if a period is over here, but not on the server" {
+  // The server's clock is partway through the outage, or hasn't reached it.
+  with_games([game_in_play([], now: each(5, 2))], () => {
+    expect Clock.now() > hours(3, 9).end
+    run = run_command("outage.csv")
+    expect run.exit_code == 0 and run.stderr.contains("run this again after 2027-01-01T09:00:00")
+  })
+}
+
 test "a game that's listed twice gets one ruling" {
   with_games(one_of_each(), () => {
     Peers.repeats_listings = true
