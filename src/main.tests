@@ -6,7 +6,7 @@ import server/scenarios {
 }
 import ./fake_server { FakeServer, Gateway }
 import ./games { Game }
-import ./samples { ended_game, game_in_play, hours }
+import ./samples { ended_game, game_in_play, hour, hours }
 import ./ticking_clock { Excuse, Story, period_of, record_of, replay }
 
 with scenarios
@@ -289,6 +289,28 @@ test "run after run, what's printed and what's stored match a clock that ticks" 
       expect run_command("periods.csv").exit_code == 0
       expect since.outgoing_calls("POST").is_empty()
     }
+  })
+}
+
+type Stories = List<Story> where 1 <= it.size <= 3
+
+test "a run that leaves anything for a later one says so, whatever time the server has" (
+  stories: Stories,
+  excuses: Excuses,
+) {
+  games = stories.map(story => Game { ..record_of(story), as_of: hour(story.end) })
+  with_games(games, () => {
+    write_file("periods.csv", file_of(excuses))
+    run = run_command("periods.csv")
+    warnings = run.stderr.count("run this again")
+    expect run.exit_code == 0 and warnings <= 1
+
+    // Time passes, until every period is over.
+    for id in Peers.games.keys() { Peers.games[id] = Game { ..stored(id), as_of: hour(100) } }
+    since = checkpoint()
+    rerun = run_command("periods.csv")
+    expect rerun.exit_code == 0 and not rerun.stderr.contains("run this again")
+    expect warnings == 1 or since.outgoing_calls("POST").is_empty()
   })
 }
 
