@@ -33,7 +33,7 @@ The last command prints:
       ann (Black): nothing credited, 3d left
     Game 104, bo v cy: the resignation stands.
 
-A credit can't be taken back, so do a dry run first. Only time that has passed is credited, so for leave that isn't over, run it again afterward.
+A credit can't be taken back, so do a dry run first. Only time that has passed is credited, so for leave that isn't over, run it again afterward. It warns you if a period isn't over by your clock, or by the server's in any record that it read.
 
 | Exit code | Meaning |
 |-|-|
@@ -65,6 +65,7 @@ The proofs start from the options, the file's periods and the server's replies a
 
 - Parsing the options and the server's JSON, finding each row's cells in the CSV, and the URLs that are called.
 - The wording: turning a verdict and its numbers into text, and naming on standard error each game that couldn't be settled. Whole rulings are compared, run after run, with a model that plays generated games an hour at a time.
+- The warning to run it again for a period that isn't over.
 - That a run succeeds when the server works. The proofs allow it to fail with exit code 1.
 - That each correction gets an id of its own.
 - That each minute is credited once, and the output is true, despite moves during a run, lost replies, kills and arbiters who run at once.

@@ -47,7 +47,7 @@ claim before io.write_stdout(output) {
 }
 
 claim before report.ruling_text(game, ruling, is_worded_as_due) {
-  any settlement.settle(_, _, _, is_dry_run) returned some(settled) {
+  any settlement.settle(_, _, _, is_dry_run) returned settled {
     game == settled.game and ruling == settled.ruling and is_worded_as_due == is_dry_run
   }
 }
@@ -76,10 +76,11 @@ Options is cli.Cli { file as "PERIODS", is_dry_run as "-n --dry-run" }
 // The ways that a run can fail. Each one holds the message for the user.
 type Failure = bad_input(Text) | incomplete(Text)
 
-// What became of one game, in words for the arbiter.
-type Outcome = unaffected | ruled(Text) | unsettled(Text)
+// What became of one game, in words for the arbiter. It's settled only as far as its record goes.
+type Outcome = settled(as_of: Moment, ruling: Text?) | unsettled(Text)
 
-data Tally { ruled: Size = 0, unsettled: Size = 0 }
+// `settled_until` is the earliest of the run's start and the times of the settled records.
+data Tally { settled_until: Moment, ruled: Size = 0, unsettled: Size = 0 }
 
 fn warn(message: Str) { Log.line("restitute: {system.unquoted_line(message)}") }
 
@@ -97,7 +98,7 @@ fn outcome_of(server: GameServer, id: Str, excused: [Period], is_dry_run: Bool) 
   claim settlement.settle(id: id) called
   claim (result is :unsettled(_)) == (settlement.settle failed _)
 
-  result = settlement.settle(server, id, excused, is_dry_run) catch unsettled {
+  settled = settlement.settle(server, id, excused, is_dry_run) catch unsettled {
     state = if unsettled.is_in_doubt {
       "may or may not have been corrected"
     } else {
@@ -107,8 +108,8 @@ fn outcome_of(server: GameServer, id: Str, excused: [Period], is_dry_run: Bool) 
     return :unsettled("game {id} {state}: {unsettled.reason}")
   }
 
-  settled = result else return :unaffected
-  :ruled(report.ruling_text(settled.game, settled.ruling, is_dry_run))
+  ruling = settled.ruling else return :settled(settled.game.as_of, none)
+  :settled(settled.game.as_of, report.ruling_text(settled.game, ruling, is_dry_run))
 }
 
 fn settle_each(
@@ -119,11 +120,11 @@ fn settle_each(
 ) -> List<Outcome> {
   claim every listing in listings { settlement.settle(id: listing.id) called }
   claim settlement.settle never failed or any outcome in result { outcome is :unsettled(_) }
-  claim every settlement.settle(_, _, _, as_dry_run) returned answer {
-    if answer is some(settled) {
+  claim every settlement.settle(_, _, _, as_dry_run) returned settled {
+    if settled.ruling is some(ruling) {
       any outcome in result {
-        outcome is :ruled(text)
-          and text == report.ruling_text(settled.game, settled.ruling, as_dry_run)
+        outcome is :settled(_, some(text))
+          and text == report.ruling_text(settled.game, ruling, as_dry_run)
       }
     }
   }
@@ -152,8 +153,10 @@ fn settle_page(
     }
 
     match outcome {
-      :unaffected => {}
-      :ruled(_) => tally.ruled += 1
+      :settled(as_of, ruling) => {
+        tally.settled_until = min(tally.settled_until, as_of)
+        if ruling is not none { tally.ruled += 1 }
+      }
       :unsettled(message) => {
         warn(message)
         tally.unsettled += 1
@@ -167,12 +170,12 @@ fn settle_page(
 fn print_rulings(outcomes: [Outcome]) {
   claim if succeeds {
     every outcome in outcomes {
-      if outcome is :ruled(text) { was_printed(text) }
+      if outcome is :settled(_, some(text)) { was_printed(text) }
     }
   }
 
   for outcome in outcomes {
-    :ruled(text) = outcome else continue
+    :settled(_, some(text)) = outcome else continue
     io.write_stdout(text) catch e { fail Failure.incomplete("can't print the rulings: {e}") }
   }
 }
@@ -182,8 +185,9 @@ spec fn was_printed(text: Str) -> Bool {
 }
 
 spec fn no_ruling_was_lost() -> Bool {
-  not any settlement.settle(_, _, _, is_dry_run) returned some(settled) {
-    not was_printed(report.ruling_text(settled.game, settled.ruling, is_dry_run))
+  not any settlement.settle(_, _, _, is_dry_run) returned settled {
+    settled.ruling is some(ruling)
+      and not was_printed(report.ruling_text(settled.game, ruling, is_dry_run))
   }
 }
 
@@ -216,7 +220,7 @@ fn settle_all(server: GameServer, window: Span, excused: [Period], is_dry_run: B
   scope = Scope.of(excused)
   var players = Set<Text>(), ids = Set<Text>(), cursors = Set<Text>()
   var cursor: Text? = none
-  var tally = Tally {}
+  var tally = Tally { settled_until: Clock.now() }
   loop {
     invariant every id in ids { settlement.settle(id: id) called }
     invariant none_was_skipped(excused) and no_ruling_was_lost()
@@ -244,6 +248,10 @@ fn settle_all(server: GameServer, window: Span, excused: [Period], is_dry_run: B
     }
   }
 
+  if tally.settled_until < window.end {
+    warn("only time up to {tally.settled_until} was covered, so run this again after {window.end}")
+  }
+
   if tally.unsettled > 0 {
     fail Failure.incomplete("{tally.unsettled.with_noun("game", "games")} couldn't be settled")
   }
@@ -255,10 +263,6 @@ fn run(options: Options) {
   excused = read_periods(options.file.path())
   window = periods.extent(excused) else fail Failure.bad_input("the file has no periods")
   server = game_server.from_env() catch e { fail Failure.bad_input("{e}") }
-  if window.end > Clock.now() {
-    warn("only time that has passed is credited, so run this again after {window.end}")
-  }
-
   settle_all(server, window, excused, options.is_dry_run)
 }
 

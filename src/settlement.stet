@@ -8,8 +8,8 @@ import ./rulings { Ruling, decide, is_affected, is_fair, is_owed_nothing }
 
 const max_attempts = 6
 
-// `game` is the record that the ruling was made on.
-pub data Settled { game: Game, ruling: Ruling }
+// `game` is the record that it was settled on. There's no ruling if it isn't affected.
+pub data Settled { game: Game, ruling: Ruling? }
 
 // `is_in_doubt` means that a correction was sent, and the server may have applied it.
 pub data Unsettled { reason: Text, is_in_doubt: Bool }
@@ -33,9 +33,9 @@ spec fn is_unchanged() -> Bool {
   every GameServer.correct returned reply { reply is :game_changed | :refused(_) }
 }
 
-// Returns none if the game isn't affected. The server refuses a correction if the game has changed
-// since it was read, so each attempt starts again from a new record.
-pub fn settle(server: GameServer, id: Str, periods: [Period], is_dry_run: Bool) -> Settled? {
+// The server refuses a correction if the game has changed since it was read, so each attempt starts
+// again from a new record.
+pub fn settle(server: GameServer, id: Str, periods: [Period], is_dry_run: Bool) -> Settled {
   claim before GameServer.correct(_, game, _) {
     last GameServer.game returned latest and latest == game
   }
@@ -44,19 +44,19 @@ pub fn settle(server: GameServer, id: Str, periods: [Period], is_dry_run: Bool) 
   claim if is_dry_run { GameServer.correct never called }
 
   // It succeeds only once what's owed has been applied, and the ruling is true of the game.
-  claim if succeeds and result is some(settled) {
-    settled.game.id == id and settled.ruling.is_true(settled.game, periods)
-  }
-
-  claim if succeeds and result is some(settled) {
-    was_corrected(settled.game)
+  claim if succeeds { result.game.id == id }
+  claim if succeeds and result.ruling is some(ruling) { ruling.is_true(result.game, periods) }
+  claim if succeeds and result.ruling is not none {
+    was_corrected(result.game)
       or (last GameServer.game returned latest
-        and latest == settled.game
+        and latest == result.game
         and (is_dry_run or is_owed_nothing(latest, periods)))
   }
 
-  claim if succeeds and result is none {
-    last GameServer.game returned latest and latest.id == id and not is_affected(latest, periods)
+  claim if succeeds and result.ruling is none {
+    last GameServer.game returned latest
+      and latest == result.game
+      and not is_affected(latest, periods)
   }
 
   // Whatever is owed is sent. It gives up only if it can't read the game, or has tried to correct
@@ -75,7 +75,8 @@ pub fn settle(server: GameServer, id: Str, periods: [Period], is_dry_run: Bool) 
   loop {
     invariant every correction_id, settled in unconfirmed {
       settled.game.id == id
-        and settled.ruling.is_true(settled.game, periods)
+        and settled.ruling is some(ruling)
+        and ruling.is_true(settled.game, periods)
         and any GameServer.correct(_, game, correction) returned _ {
           game == settled.game and correction.id == correction_id
         }
@@ -92,7 +93,7 @@ pub fn settle(server: GameServer, id: Str, periods: [Period], is_dry_run: Bool) 
       if unconfirmed.get(applied.id) is some(settled) { return settled }
     }
 
-    ruling = try decide(game, periods)
+    ruling = decide(game, periods) else return Settled { game, ruling: none }
     correction_id = "{uuid.v4(Random.bytes(16))}"
     proof rulings.corrections_are_fair(game, periods, correction_id)
     correction = ruling.correction(correction_id) else return Settled { game, ruling }
