@@ -14,8 +14,13 @@ pub fn from_env() -> GameServer {
 }
 
 // A cached record would hide the time that has passed since, and any later move. A cached list
-// would hide the games that have begun since.
-const no_cache: (Str, Str) = ("cache-control", "no-cache")
+// would hide the games that have begun since. A body needs no length, since a JSON object that was
+// cut off doesn't parse.
+const fresh_read = web.Request {
+  headers: [("cache-control", "no-cache")],
+  decompress: true,
+  allow_close_delimited: true,
+}
 
 pub data Listing { id: Text, white: Text, black: Text }
 pub data Page { games: List<Listing>, next: Text? }
@@ -29,10 +34,10 @@ data HasEnding is Json { ending: json.RawJson }
 
 // Lists the games that were in play during `window`. The first page has no cursor.
 pub fn GameServer.page(self, window: Span, cursor: Text?) -> Page {
-  call = web.Request { headers: [no_cache], decompress: true, allow_close_delimited: true }
   response = match cursor {
-    none => @api.request("/games?from={window.start}&to={window.end}", call)
-    some(next) => @api.request("/games?from={window.start}&to={window.end}&cursor={next}", call)
+    none => @api.request("/games?from={window.start}&to={window.end}", fresh_read)
+    some(next) =>
+      @api.request("/games?from={window.start}&to={window.end}&cursor={next}", fresh_read)
   }
 
   _ = response.parse_json<HasNext>()
@@ -42,7 +47,7 @@ pub fn GameServer.page(self, window: Span, cursor: Text?) -> Page {
 pub fn GameServer.game(self, id: Str) -> Game {
   claim if succeeds { result.id == id }
 
-  response = @api.request("/games/{id}", web.Request { headers: [no_cache] })
+  response = @api.request("/games/{id}", fresh_read)
   _ = response.parse_json<HasEnding>()
   game = response.parse_json<Game>()
   if game.id != id {
@@ -78,8 +83,8 @@ pub fn GameServer.correct(self, game: Game, correction: Correction) -> Reply {
   }
 
   body = json.encode(Submission { version: game.version, correction })
-  sent =
-    @api.send("/games/{game.id}/corrections", web.Request { method: "POST", body: :json(body) })
+  request = web.Request { method: "POST", body: :json(body), allow_close_delimited: true }
+  sent = @api.send("/games/{game.id}/corrections", request)
 
   // Any other 2xx may be a gateway's sign-in page, and even a 503 may follow an applied correction.
   match sent.status() {
