@@ -53,7 +53,7 @@ The proofs start from the options, the file's periods and the server's replies a
 
 **What's owed is sent** (src/settlement.stet). Outside a dry run, a game counts as settled only if its record shows that nothing is owed, or a correction was answered with 201, or that correction's id turned up in a record. A game is given up on only if it couldn't be read, or a correction was tried.
 
-**No game is skipped** (src/search.stet, src/main.stet). Every affected game was in play during the time that the server is asked about. Once the command line is accepted, the exit code is 0 only if the pages were followed to the last, every listed game of a player with an excused period was settled, and the ruling of each one that's affected was printed.
+**No game is skipped** (src/search.stet, src/main.stet). Every affected game was in play during the time that the server is asked about. Once the command line is accepted, the exit code is 0 only if the pages were followed to the last, every listed game of a player with an excused period was settled, and the ruling of each one that's affected was printed. If it's 2, no correction was sent.
 
 **The rulings are true** (src/figures.stet). One is printed only for a game that was settled, and its verdict is true of the record that it was made on, down to the turn in which a clock expired. The amount for each player is the length of their spans in the correction. The clock is the record's, plus that amount. If the server follows API.md, a reopened game resumes with those clocks, and the player to move has more than zero.
 

@@ -34,6 +34,10 @@ data HasEnding is Json { ending: json.RawJson }
 
 // Lists the games that were in play during `window`. The first page has no cursor.
 pub fn GameServer.page(self, window: Span, cursor: Text?) -> Page {
+  claim if succeeds {
+    last web.Response.parse_json<Page> returned page and page == result
+  }
+
   response = match cursor {
     none => @api.request("/games?from={window.start}&to={window.end}", fresh_read)
     some(next) =>
@@ -46,6 +50,9 @@ pub fn GameServer.page(self, window: Span, cursor: Text?) -> Page {
 
 pub fn GameServer.game(self, id: Str) -> Game {
   claim if succeeds { result.id == id }
+  claim if succeeds {
+    last web.Response.parse_json<Game> returned record and record == result
+  }
 
   response = @api.request("/games/{id}", fresh_read)
   _ = response.parse_json<HasEnding>()
@@ -75,6 +82,9 @@ pub fn GameServer.correct(self, game: Game, correction: Correction) -> Reply {
       and json.spells(body, Submission { version: game.version, correction })
   }
 
+  // Its one call is all that can have changed anything, so the reply is true of the game.
+  claim web.Client.send.calls.size == 1
+  claim never uses network except [web.Client.send]
   claim last web.Client.send returned sent and match result {
     :applied => sent.status() == 201
     :game_changed => sent.status() == 409

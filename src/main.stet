@@ -269,6 +269,7 @@ fn run(options: Options) {
 fn main() -> u8 {
   // `cli.report` chooses the exit code for a command line that isn't accepted.
   claim cli.read<Options> failed _ or (result == 0) == (settle_all returned _)
+  claim if result == 2 { GameServer.correct never called }
 
   options = cli.read<Options>("restitute") catch e { return cli.report(e) }
   run(options) catch failure {

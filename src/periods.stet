@@ -74,6 +74,9 @@ pub fn parse(text: Str) -> List<Period> {
     }
   }
 
+  // No row is skipped. The two other reads find the header and the end.
+  claim if succeeds { result.size == csv.Reader.next.calls.size - 2 }
+
   var reader = csv.named_reader(text, ',')
   if reader.names.map(name => Text(name.trim())) != ["kind", "player", "start", "end"] {
     fail BadLine { line: 1, problem: :header }
@@ -81,6 +84,8 @@ pub fn parse(text: Str) -> List<Period> {
 
   var periods = List<Period>()
   while reader.next() {
+    invariant periods.size == csv.Reader.next.calls.size - 1
+
     [kind, player, start, end] = reader.row else panic("a row has as many cells as the header")
     period = parse_period(kind.trim(), player.trim(), start.trim(), end.trim()) catch problem {
       fail BadLine { line: reader.line, problem }
