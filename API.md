@@ -3,7 +3,7 @@
 Every call has the header `Authorization: Bearer TOKEN`. Bodies are JSON, and times are RFC 3339. A span is `{"start": TIME, "end": TIME}`, and includes its start but not its end. Every field that's listed here has to be present, even if it's null. Any others are ignored.
 
 ## GET /games?from=TIME&to=TIME&cursor=TEXT
-Lists the games that were in play at any time between `from` and `to`, including those that have ended. Listing others too does no harm.
+Lists the games that were in play at any time between `from` and `to`, including those that have ended. Listing others too does no harm, if they have begun. An id can't be empty, `.` or `..`, since it goes in a path.
 
     {"games": [{"id": "101", "white": "ann", "black": "bo"}], "next": "101"}
 
@@ -34,6 +34,8 @@ The first call has no `cursor`. Each later one passes the `next` of the page bef
 | `pauses` | The spans in which neither clock ran. One that's still going on ends at `as_of`. |
 | `corrections` | Every correction that has been applied, as it was sent. |
 | `ending` | Null while the game is in play. `at` is when it was closed to moves. `reason` is `timeout` (the player to move lost on time), `resignation`, `agreed_draw`, `checkmate`, `stalemate` or `other`. |
+
+`started_at`, the moves, `ending.at` and `as_of` have to be in that order, though they may be equal. Otherwise the record is refused.
 
 ## POST /games/ID/corrections
 
