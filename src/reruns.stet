@@ -79,6 +79,7 @@ pub proof fn the_past_stays_settled(
   require continues(game, later), later.corrections.has(correction)
   claim if is_due(later, periods, side, instant) { instant >= game.end().micros() }
 
+  // An earlier instant that's due now was due then, so the correction covered it.
   if instant < game.end().micros() { clocks_ran_the_same(game, later, instant) }
 }
 
